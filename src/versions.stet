@@ -1,0 +1,87 @@
+// Versions, and the writer's rule for making the next one.
+import ./labels { Label, capacity }
+
+pub const max_counter = 15
+
+pub type Counter = Int where 0 <= it <= max_counter
+pub data Version { label: Label, counter: Counter }
+
+// Every controller leaves the factory with this version, whose label beats the blank one.
+const blank = Label { id: 0, beaten: [0; capacity] }
+pub const first = Version { label: Label { id: 1, beaten: [0; capacity] }, counter: 0 }
+
+// Counters are compared only under the same label.
+pub fn Version.beats(self, other: Version) -> Bool {
+  if @label == other.label { @counter > other.counter } else { @label.beats(other.label) }
+}
+
+// No two versions beat each other, and so none beats itself.
+pub proof fn winner_is_unique(a: Version, b: Version) { claim not (a.beats(b) and b.beats(a)) }
+
+// What the writer keeps in order to make versions. `rivals` is its bounded record, with the label
+// that it saw most recently first. The fields are public because corruption can set them to
+// anything, and the claims below assume nothing about them.
+pub data Issuer { latest: Version = first, rivals: [Label; capacity] = [blank; capacity] }
+
+// Each label but the last is still in the record, and at most one place further back.
+spec fn has_slipped_at_most_one(before: [Label; capacity], after: [Label; capacity]) -> Bool {
+  every at in 0..capacity - 1 {
+    before[at] == after[0] or before[at] == after[at] or before[at] == after[at + 1]
+  }
+}
+
+// Moves a label to the front of the record. If it's new there, the last one is forgotten.
+fn remember(edit rivals: [Label; capacity], label: Label) {
+  claim never panics
+  claim rivals[0] == label
+  claim has_slipped_at_most_one(old rivals, rivals)
+
+  freed = rivals.find(label) else capacity - 1
+  for at in reverse 0..freed { rivals[at + 1] = rivals[at] }
+  rivals[0] = label
+}
+
+// Whether the writer has already counted up to this version, under its current label.
+fn Issuer.has_passed(self, version: Version) -> Bool {
+  version.label == @latest.label and version.counter <= @latest.counter
+}
+
+// Records a version that some controller holds. If its counter has run ahead of the writer's, this
+// puts the writer's own label in the record. A label doesn't beat itself, so that retires it.
+pub fn Issuer.observe(edit self, version: Version) {
+  claim @latest == old @latest
+  claim @has_passed(version) or @rivals[0] == version.label
+  claim has_slipped_at_most_one(old @rivals, @rivals)
+
+  if not @has_passed(version) { remember(edit @rivals, version.label) }
+}
+
+// Makes the next version, given those that a quorum holds. The record needs room for all of them,
+// and for the label that's retired.
+pub fn Issuer.issue(edit self, quorum: [Version]) -> Version {
+  proved require quorum.size < capacity
+  claim never panics
+  claim terminates
+  claim result == @latest
+  claim result.beats(old @latest)
+  claim every version in quorum { result.beats(version) }
+  claim every rival in @rivals { result.label.beats(rival) }
+
+  for at, version in quorum {
+    invariant @latest == old @latest
+    invariant every seen in quorum[..at] {
+      @has_passed(seen) or any place in 0..at { @rivals[place] == seen.label }
+    }
+
+    @observe(version)
+  }
+
+  if @latest.counter < max_counter and @rivals.all(rival => @latest.label.beats(rival)) {
+    @latest.counter += 1
+  } else {
+    remember(edit @rivals, @latest.label)
+    @latest = Version { label: labels.beating(@rivals, @latest.label.id), counter: 0 }
+  }
+
+  @latest
+}

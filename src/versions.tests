@@ -1,0 +1,60 @@
+import ./helpers { label }
+
+test "the counter fills up, and then the label changes" {
+  var issuer = Issuer {}
+  for count in 1..100 {
+    version = issuer.issue([issuer.latest])
+    expect (Int(version.label.id), version.counter) == (1 + count / 16, count % 16)
+  }
+}
+
+test "a counter that has run ahead retires the label" {
+  var issuer = Issuer {}
+  ahead = Version { ..first, counter: each(1, max_counter) }
+  version = issuer.issue([first, ahead])
+  expect version.label.id == 2 and version.counter == 0 and version.beats(ahead)
+}
+
+test "a controller that only lags doesn't cost a label" {
+  var issuer = Issuer {}
+  for _ in 0..20 { _ = issuer.issue([]) }
+  before = issuer.latest
+  expect issuer.issue([first, before]) == Version { ..before, counter: before.counter + 1 }
+}
+
+test "a rival that was seen outside the quorum is beaten too" {
+  var issuer = Issuer {}
+  rival = Version { label: label(9, [1, 2]), counter: 3 }
+  issuer.observe(rival)
+  expect issuer.issue([first]).beats(rival)
+}
+
+test "the record has the labels that were seen most recently" (ids: List<u8>) {
+  var issuer = Issuer {}, model = List<Label>()
+  for id in List.filled_by(capacity, id => id) + ids.map(id => Int(id) % 50) {
+    rival = label(u16(100 + id), [0])
+    issuer.observe(Version { label: rival, counter: 0 })
+    model.retain(seen => seen != rival)
+    model.insert(0, rival)
+  }
+
+  expect issuer.rivals[..] == model[..capacity]
+}
+
+test "versions go on after the ids wrap around" {
+  var issuer = Issuer { latest: Version { label: label(65_534, [0]), counter: 0 } }
+  var made = [issuer.latest] + List<Version>()
+  for _ in 0..100 {
+    version = issuer.issue([])
+    expect made.all(earlier => version.beats(earlier))
+    made.push(version)
+  }
+
+  expect issuer.latest.label.id < 10
+}
+
+test "a label that the writer has forgotten doesn't pass for a newer one" {
+  var issuer = Issuer {}
+  for _ in 0..16 * 200 { expect not first.beats(issuer.issue([])) }
+  expect not issuer.latest.beats(first)
+}
