@@ -1,8 +1,15 @@
 import ./labels { Label, capacity }
+import ./register { Entry, Tariff }
+import ./versions { Counter, Version }
 
 // A label that lists just these ids.
 pub fn label(id: u16, beaten: [u16]) -> Label {
   var made = Label { id, beaten: [beaten[0]; capacity] }
   for at, listed in beaten { made.beaten[at] = listed }
   made
+}
+
+// An entry whose label lists just these ids.
+pub fn entry(id: u16, beaten: [u16], counter: Counter, tariff: Tariff) -> Entry {
+  Entry { version: Version { label: label(id, beaten), counter }, tariff }
 }
