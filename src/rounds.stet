@@ -1,0 +1,61 @@
+// A round sends one request to every controller, and gathers replies until a majority has answered.
+import ./labels
+import ./register { Entry, Tariff }
+
+// The writer's record then has room for two labels from each controller, the one that it holds and
+// the one that it's passing on.
+pub const max_controllers = (labels.capacity - 1) / 2
+
+pub type ClusterSize = Int where 2 <= it <= max_controllers
+
+// Both are answered with the entry that the controller holds afterward.
+pub type Request = query | store(Entry)
+
+// The tag tells a round's replies from late ones to earlier rounds.
+pub data Reply { tag: u16, held: Entry }
+
+// There's a place for each controller, so that one that answers twice is counted once.
+pub type Replies = List<Entry?> where it.size <= max_controllers
+pub data Round { tag: u16, replies: Replies }
+
+pub type Outcome = written | tariff(Tariff) | uncertain
+pub type Progress = waiting | new_round | finished(Outcome)
+
+pub fn Round.new(controllers: ClusterSize) -> Round {
+  Round { tag: 0, replies: List.filled(controllers, none) }
+}
+
+// The tag wraps around, long after any reply that had the same one has arrived or been lost.
+pub fn Round.restart(edit self) {
+  claim @tag != old @tag
+  claim @replies.size == (old @replies).size and every reply in @replies { reply is none }
+
+  @tag = @tag +% 1
+  @replies = List.filled(@replies.size, none)
+}
+
+pub fn Round.answers(self) -> List<Entry> {
+  claim result.size <= max_controllers
+
+  @replies.filter_map(reply => reply)
+}
+
+// Whether more than half of the controllers have answered.
+pub spec fn Round.has_quorum(self) -> Bool { 2 * @answers().size > @replies.size }
+
+// Counts a reply if it belongs to this round, and returns the answers once there's a quorum.
+pub fn Round.add(edit self, sender: Size, reply: Reply) -> List<Entry>? {
+  require sender < @replies.size
+  claim @tag == old @tag and @replies.size == (old @replies).size
+  claim every at, answer in @replies {
+    answer == if at == sender and reply.tag == @tag { some(reply.held) } else { (old @replies)[at] }
+  }
+
+  claim (result is not none) == (reply.tag == @tag and @has_quorum())
+  claim if result is some(quorum) { quorum == @answers() }
+
+  if reply.tag != @tag { return none }
+  @replies[sender] = reply.held
+  answers = @answers()
+  if 2 * answers.size > @replies.size { answers } else { none }
+}

@@ -1,0 +1,57 @@
+import ./helpers { entry }
+import ./register { factory_entry }
+
+fn writing(tariff: Tariff, controllers: rounds.ClusterSize = 3) -> Writer {
+  var writer = Writer { round: Round(controllers) }
+  writer.start(tariff)
+  writer
+}
+
+fn Writer.hear(edit self, sender: Size, held: Entry) -> Progress {
+  @receive(sender, Reply { tag: @round.tag, held })
+}
+
+fn Writer.offer(self) -> Entry {
+  :storing(offered) = @phase else panic("the writer isn't storing")
+  offered
+}
+
+test "a write collects from a majority, and then stores on one" {
+  controllers = each(2..=15)
+  var writer = writing(25, controllers)
+  expect writer.request() == :query
+  for sender in 0..controllers / 2 { expect writer.hear(sender, factory_entry) == :waiting }
+  expect writer.hear(controllers - 1, factory_entry) == :new_round
+
+  offered = entry(1, [0], 1, 25)
+  expect writer.request() == :store(offered)
+  for sender in 0..controllers / 2 { expect writer.hear(sender, offered) == :waiting }
+  expect writer.hear(controllers - 1, offered) == :finished(:written)
+  expect writer.request() is none
+  expect writer.hear(0, offered) == :waiting
+}
+
+test "a repeated reply, or one to another round, doesn't make a quorum" {
+  var writer = writing(25)
+  expect writer.hear(1, factory_entry) == :waiting
+  expect writer.hear(1, factory_entry) == :waiting
+  expect writer.receive(2, Reply { tag: writer.round.tag -% 1, held: factory_entry }) == :waiting
+}
+
+test "a rival that turns up while storing is beaten, and the tariff is stored again" {
+  rival = each(entry(1, [0], 15, 99), entry(1, [0], 1, 99), entry(7, [1, 2], 0, 99))
+  var writer = writing(25)
+  for sender in [0, 1] { _ = writer.hear(sender, factory_entry) }
+  _ = writer.hear(0, writer.offer())
+  expect writer.hear(2, rival) == :new_round
+  expect writer.offer().tariff == 25 and writer.offer().version.beats(rival.version)
+}
+
+test "a rival in a late reply is beaten by the next write" {
+  rival = entry(7, [1, 2], 0, 99)
+  var writer = Writer { round: Round(3) }
+  expect writer.receive(2, Reply { tag: 77, held: rival }) == :waiting
+  writer.start(25)
+  for sender in [0, 1] { _ = writer.hear(sender, factory_entry) }
+  expect writer.offer().version.beats(rival.version)
+}
