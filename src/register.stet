@@ -18,7 +18,7 @@ pub fn keep_newer(edit held: Entry, offered: Entry) {
   if offered.version.beats(held.version) { held = offered }
 }
 
-spec fn is_newest(entry: Entry, entries: [Entry]) -> Bool {
+pub spec fn is_newest(entry: Entry, entries: [Entry]) -> Bool {
   entries.has(entry)
     and every other in entries { other == entry or entry.version.beats(other.version) }
 }

@@ -43,14 +43,23 @@ pub fn Round.answers(self) -> List<Entry> {
 // Whether more than half of the controllers have answered.
 pub spec fn Round.has_quorum(self) -> Bool { 2 * @answers().size > @replies.size }
 
+// A reply fills its sender's place, unless it answers another round.
+pub fn Round.with_reply(self, sender: Size, reply: Reply) -> Round {
+  require sender < @replies.size
+  claim result.tag == @tag and result.replies.size == @replies.size
+  claim every at, answer in result.replies {
+    answer == if at == sender and reply.tag == @tag { some(reply.held) } else { @replies[at] }
+  }
+
+  var round = copy self
+  if reply.tag == @tag { round.replies[sender] = reply.held }
+  round
+}
+
 // Counts a reply if it belongs to this round, and returns the answers once there's a quorum.
 pub fn Round.add(edit self, sender: Size, reply: Reply) -> List<Entry>? {
   require sender < @replies.size
-  claim @tag == old @tag and @replies.size == (old @replies).size
-  claim every at, answer in @replies {
-    answer == if at == sender and reply.tag == @tag { some(reply.held) } else { (old @replies)[at] }
-  }
-
+  claim identical(self, (old self).with_reply(sender, reply))
   claim (result is not none) == (reply.tag == @tag and @has_quorum())
   claim if result is some(quorum) { quorum == @answers() }
 
