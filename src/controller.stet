@@ -1,0 +1,67 @@
+// The rules that one meter controller follows. It has no clock and does no input or output: it's
+// handed a message, and says what to send.
+import ./reader { Reader }
+import ./register { Entry }
+import ./rounds { ClusterSize, Outcome, Reply, Request, Round }
+import ./writer { Writer }
+
+// Controllers are numbered from 0. This one writes, and the others read.
+pub const writer_id = 0
+
+pub type Role = writer(Writer) | reader(Reader)
+pub data Controller { held: Entry, role: Role }
+
+pub type Message = request(tag: u16, Request) | reply(Reply)
+pub type Action = nothing | answer(Message) | broadcast | finished(Outcome)
+
+pub fn Controller.new(id: Size, controllers: ClusterSize) -> Controller {
+  round = Round(controllers)
+  role: Role = if id == writer_id { :writer(Writer { round }) } else { :reader(Reader { round }) }
+  Controller { held: register.factory_entry, role }
+}
+
+pub fn Controller.round(self) -> read Round {
+  match @role {
+    :writer(role) => role.round
+    :reader(role) => role.round
+  }
+}
+
+// The request of the round that's under way, if any. It goes to every controller, this one too, on
+// a `:broadcast` and again whenever replies are overdue. Even those that have answered get it
+// again, since a corrupted round that seemed to have every answer would otherwise wait forever.
+pub fn Controller.request(self) -> Message? {
+  request = match @role {
+    :writer(role) => role.request()
+    :reader(role) => role.request()
+  }
+
+  :request(@round().tag, try request)
+}
+
+pub fn Controller.receive(edit self, sender: Size, message: Message) -> Action {
+  require sender < @round().replies.size
+
+  // A controller reports what it really holds, and only gives that up for a version that beats it.
+  claim if message is :request(tag, _) { result == :answer(:reply(Reply { tag, held: @held })) }
+  claim @held == old @held or @held.version.beats((old @held).version)
+
+  match message {
+    :request(tag, request) => {
+      if request is :store(offered) { register.keep_newer(edit @held, offered) }
+      :answer(:reply(Reply { tag, held: @held }))
+    }
+    :reply(reply) => {
+      progress = match edit @role {
+        :writer(role) => role.receive(sender, reply)
+        :reader(role) => role.receive(sender, reply)
+      }
+
+      match progress {
+        :waiting => :nothing
+        :new_round => :broadcast
+        :finished(outcome) => :finished(outcome)
+      }
+    }
+  }
+}
