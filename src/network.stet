@@ -1,0 +1,42 @@
+// A simulated network, which loses, delays and reorders messages. Time is counted in ticks.
+import random
+import ./controller { Message }
+
+// A round takes at least two ticks, so a tag isn't used again until long after a message's last
+// tick.
+pub type Delay = Int where 1 <= it <= 1000
+pub type LossPercent = Int where 0 <= it <= 99
+pub data Conditions { max_delay: Delay, loss: LossPercent }
+
+pub data Envelope { sender: Size, recipient: Size, due: Int, message: Message }
+
+pub type Network {
+  conditions: Conditions,
+  rng: random.Rng,
+  unplugged: Set<Size> = Set(),
+  pub queue: List<Envelope> = [],
+}
+
+pub fn Network.new(conditions: Conditions, seed: u64) -> Network {
+  Network { conditions, rng: random.new(seed) }
+}
+
+// By this many ticks after a request was sent, every reply to it has arrived or been lost.
+pub fn Network.round_trip(self) -> Int { 2 * @conditions.max_delay }
+
+pub fn Network.unplug(edit self, id: Size) { @unplugged.add(id) }
+pub fn Network.plug(edit self, id: Size) { _ = @unplugged.swap_remove(id) }
+pub fn Network.is_plugged(self, id: Size) -> Bool { not @unplugged.has(id) }
+
+pub fn Network.send(edit self, now: Int, sender: Size, recipient: Size, message: Message) {
+  if not @is_plugged(sender) or @rng.below(100) < @conditions.loss { return }
+  due = now + @rng.between(1, @conditions.max_delay)
+  @queue.push(Envelope { sender, recipient, due, message })
+}
+
+// Removes the messages that are due, and returns those whose recipient is plugged in.
+pub fn Network.deliver(edit self, now: Int) -> List<Envelope> {
+  arrived = @queue.filter(envelope => envelope.due <= now and @is_plugged(envelope.recipient))
+  @queue.retain(envelope => envelope.due > now)
+  arrived
+}
