@@ -1,7 +1,7 @@
 // The rules that one meter controller follows. It has no clock and does no input or output: it's
 // handed a message, and says what to send.
 import ./reader { Reader }
-import ./register { Entry }
+import ./register { Entry, Tariff }
 import ./rounds { ClusterSize, Outcome, Reply, Request, Round }
 import ./writer { Writer }
 
@@ -18,6 +18,18 @@ pub fn Controller.new(id: Size, controllers: ClusterSize) -> Controller {
   round = Round(controllers)
   role: Role = if id == writer_id { :writer(Writer { round }) } else { :reader(Reader { round }) }
   Controller { held: register.factory_entry, role }
+}
+
+pub fn Controller.start_write(edit self, tariff: Tariff) {
+  require @role is :writer(_)
+
+  if edit @role is :writer(role) { role.start(tariff) }
+}
+
+pub fn Controller.start_read(edit self) {
+  require @role is :reader(_)
+
+  if edit @role is :reader(role) { role.start() }
 }
 
 pub fn Controller.round(self) -> read Round {

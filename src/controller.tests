@@ -26,9 +26,9 @@ fn finish(edit nodes: [Controller], caller: Size, reachable: [Size]) -> Outcome 
 
 test "a read through another majority sees the write" {
   var nodes = List.filled_by(3, id => Controller(id, 3))
-  if edit nodes[0].role is :writer(role) { role.start(25) }
+  nodes[0].start_write(25)
   expect finish(edit nodes, 0, [0, 1]) == :written
-  if edit nodes[2].role is :reader(role) { role.start() }
+  nodes[2].start_read()
   expect finish(edit nodes, 2, [2, 1]) == :tariff(25)
   expect nodes[2].held.tariff == 25
 }

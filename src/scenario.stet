@@ -1,0 +1,69 @@
+// The steps that drive a simulation.
+import random
+import ./controller { writer_id }
+import ./register { Tariff }
+import ./simulation { Setup, Simulation }
+
+pub type Step =
+  | start_write(Tariff)
+  | start_read(id: Size)
+  | finish(id: Size)  // Waits for that controller's operation.
+  | traffic(writes: Size)
+  | wait(ticks: Size)
+  | unplug(id: Size)
+  | plug(id: Size)
+
+type Player { simulation: Simulation, rng: random.Rng }
+
+// Takes the steps, and tells the Journal what happens.
+pub fn play(setup: Setup, steps: [Step]) {
+  var player = Player { simulation: Simulation(setup), rng: random.stream(setup.seed, 1) }
+  for step in steps { player.perform(step) }
+  for id in 0..setup.controllers { player.perform(:finish(id)) }
+}
+
+fn Player.perform(edit self, step: Step) {
+  match step {
+    :start_write(tariff) => if @make_ready(writer_id) { @simulation.start_write(tariff) }
+    :start_read(id) => if @make_ready(id) { @simulation.start_read(id) }
+    :finish(id) => if not @await_idle(id) { @simulation.note(:stuck(id)) }
+    :traffic(writes) => @run_traffic(writes)
+    :wait(ticks) => for _ in 0..ticks { @simulation.tick() }
+    :unplug(id) => @simulation.unplug(id)
+    :plug(id) => @simulation.plug(id)
+  }
+}
+
+// Lets a controller's operation end. Returns false if it can't, for want of a majority.
+fn Player.await_idle(edit self, id: Size) -> Bool {
+  while @simulation.is_busy(id) and @simulation.can_reach_majority(id) { @simulation.tick() }
+  not @simulation.is_busy(id)
+}
+
+// A controller does one operation at a time.
+fn Player.make_ready(edit self, id: Size) -> Bool {
+  is_ready = @await_idle(id)
+  if not is_ready { @simulation.note(:skipped(id)) }
+  is_ready
+}
+
+// Writes rising tariffs, with a pause before each, while the other controllers read at random. It
+// returns as the last write ends, so there are messages in the queue for a fault to hit.
+fn Player.run_traffic(edit self, writes: Size) {
+  for _ in 0..writes {
+    for _ in 0..@rng.below(3 * @simulation.round_trip()) { @tick_with_reads() }
+    if not @make_ready(writer_id) { return }
+    @simulation.start_write(@simulation.latest_tariff() +% 1)
+    if not @simulation.can_reach_majority(writer_id) { return @simulation.note(:stuck(writer_id)) }
+    while @simulation.is_busy(writer_id) { @tick_with_reads() }
+  }
+}
+
+fn Player.tick_with_reads(edit self) {
+  for id in writer_id + 1..@simulation.size() {
+    if @simulation.is_busy(id) or @rng.below(2 * @simulation.round_trip()) != 0 { continue }
+    if @simulation.can_reach_majority(id) { @simulation.start_read(id) }
+  }
+
+  @simulation.tick()
+}

@@ -1,0 +1,125 @@
+// Runs a cluster of controllers on the simulated network, one tick at a time, and judges its reads.
+import ./controller { Controller, writer_id }
+import ./events { Answer, Journal }
+import ./history { History }
+import ./network { Conditions, Envelope, Network }
+import ./register { Entry, Tariff }
+import ./rounds { ClusterSize, Outcome }
+import ./writer { Writer }
+
+pub data Setup { controllers: ClusterSize, conditions: Conditions, seed: u64 }
+
+// An operation that a controller was asked for, and the history's floor when it began.
+data Call { floor: Size }
+
+// A controller, with what the simulator keeps about it.
+data Node { controller: Controller, call: Call? = none, sent_at: Int = 0 }
+
+pub type Simulation { now: Int = 0, nodes: List<Node>, network: Network, history: History }
+
+pub fn Simulation.new(setup: Setup) -> Simulation {
+  Simulation {
+    nodes: List.filled_by(setup.controllers, id => Node {
+      controller: Controller(id, setup.controllers),
+    }),
+    network: Network(setup.conditions, setup.seed),
+    history: History(register.factory_entry.tariff),
+  }
+}
+
+pub fn Simulation.size(self) -> Size { @nodes.size }
+pub fn Simulation.round_trip(self) -> Int { @network.round_trip() }
+pub fn Simulation.latest_tariff(self) -> Tariff { @history.latest() }
+pub fn Simulation.is_busy(self, id: Size) -> Bool { @nodes[id].controller.request() is not none }
+
+pub fn Simulation.can_reach_majority(self, id: Size) -> Bool {
+  plugged = List.filled_by(@size(), other => @network.is_plugged(other))
+  plugged[id] and 2 * plugged.count(is_plugged => is_plugged) > @size()
+}
+
+pub fn Simulation.note(self, event: events.Event) { Journal.note(@now, event) }
+
+pub fn Simulation.unplug(edit self, id: Size) {
+  @network.unplug(id)
+  @note(:unplugged(id))
+}
+
+pub fn Simulation.plug(edit self, id: Size) {
+  @network.plug(id)
+  @note(:plugged(id))
+}
+
+pub fn Simulation.start_write(edit self, tariff: Tariff) {
+  require not @is_busy(writer_id)
+
+  @nodes[writer_id].controller.start_write(tariff)
+  @history.begin_write(tariff)
+  @begin_call(writer_id)
+}
+
+pub fn Simulation.start_read(edit self, id: Size) {
+  require not @is_busy(id)
+
+  @nodes[id].controller.start_read()
+  @begin_call(id)
+}
+
+fn Simulation.begin_call(edit self, id: Size) {
+  @nodes[id].call = Call { floor: @history.floor }
+  @broadcast(id)
+}
+
+fn Simulation.broadcast(edit self, id: Size) {
+  request = @nodes[id].controller.request() else return
+  for recipient in 0..@size() { @network.send(@now, id, recipient, request) }
+  @nodes[id].sent_at = @now
+}
+
+pub fn Simulation.tick(edit self) {
+  @now += 1
+  for envelope in @network.deliver(@now) { @hand_over(envelope) }
+  for id in 0..@size() {
+    if @now - @nodes[id].sent_at >= @round_trip() { @broadcast(id) }
+  }
+}
+
+fn Simulation.writer(self) -> read Writer {
+  :writer(role) = @nodes[writer_id].controller.role else panic("controller 0 is the writer")
+  role
+}
+
+fn Simulation.hand_over(edit self, envelope: Envelope) {
+  id = envelope.recipient
+  before = @writer().issuer.latest
+  match @nodes[id].controller.receive(envelope.sender, envelope.message) {
+    :nothing => {}
+    :answer(reply) => @network.send(@now, id, envelope.sender, reply)
+    :broadcast => {
+      after = @writer().issuer.latest
+      if after.label != before.label { @note(:relabeled(before, after)) }
+      @broadcast(id)
+    }
+    :finished(outcome) => @finish_call(id, outcome)
+  }
+}
+
+fn Simulation.finish_call(edit self, id: Size, outcome: Outcome) {
+  call = @nodes[id].call.take() else panic("an operation ended that nobody began")
+  match outcome {
+    :written => {
+      @history.finish_write()
+      @note(:wrote(Entry { version: @writer().issuer.latest, tariff: @history.latest() }))
+    }
+    :tariff(tariff) => {
+      answer = @judge(call, tariff)
+      @note(:answered(id, answer))
+    }
+    :uncertain => @note(:answered(id, :uncertain))
+  }
+}
+
+fn Simulation.judge(edit self, call: Call, tariff: Tariff) -> Answer {
+  write = @history.source(tariff, call.floor) else return :wrong(tariff)
+  @history.mark_seen(write)
+  :right(tariff)
+}
