@@ -1,0 +1,61 @@
+// Prints a simulation's events as a timeline, and then a summary.
+import ./events { Answer, Event, Journal }
+import ./versions { Version }
+
+type Tally { right: Int = 0, uncertain: Int = 0, wrong: Int = 0 }
+
+fn Tally.add(edit self, answer: Answer) {
+  match answer {
+    :right(_) => @right += 1
+    :uncertain => @uncertain += 1
+    :wrong(_) => @wrong += 1
+  }
+}
+
+fn Tally.summary(self) -> Text { "{@right} right, {@uncertain} uncertain, {@wrong} wrong" }
+
+pub type Report {
+  shows_timeline: Bool,
+  writes: Int = 0,
+  new_labels: Int = 0,
+  reads: Tally = Tally {},
+}
+
+pub fn Report.new(shows_timeline: Bool) -> Report { Report { shows_timeline } }
+
+pub Report is Journal {
+  fn note(edit self, tick: Int, event: Event) {
+    if @shows_timeline { Console.print("{"{tick}".pad_start(6)}  {describe(event)}") }
+    match event {
+      :relabeled(_, _) => @new_labels += 1
+      :wrote(_) => @writes += 1
+      :answered(_, answer) => @reads.add(answer)
+      else => {}
+    }
+  }
+}
+
+pub fn Report.print_summary(self) {
+  if @shows_timeline { Console.print("") }
+  Console.print("Writes: {@writes}, with {@new_labels.with_noun("new label", "new labels")}")
+  Console.print("Reads: {@reads.summary()}")
+}
+
+fn version_name(version: Version) -> Text { "L{version.label.id}.{version.counter}" }
+
+fn describe(event: Event) -> Text {
+  match event {
+    :relabeled(before, after) => {
+      why = if before.counter == versions.max_counter { "is full" } else { "has a rival" }
+      "{version_name(before)} {why}, so the writer makes label L{after.label.id}"
+    }
+    :wrote(entry) => "wrote {entry.tariff} as {version_name(entry.version)}"
+    :answered(id, :right(tariff)) => "controller {id} read {tariff}"
+    :answered(id, :wrong(tariff)) => "controller {id} read {tariff}, which is WRONG"
+    :answered(id, :uncertain) => "controller {id} is UNCERTAIN: no single newest version"
+    :stuck(id) => "controller {id} is waiting for a majority"
+    :skipped(id) => "controller {id} is still waiting for a majority, and takes nothing new"
+    :unplugged(id) => "controller {id} is unplugged"
+    :plugged(id) => "controller {id} is plugged in"
+  }
+}

@@ -1,0 +1,20 @@
+test "each instruction becomes its steps" {
+  expect parse("write 25\n\n  read\t2 # why\r\n# start\n", 3)
+    == [:start_write(25), :finish(0), :start_read(2), :finish(2)]
+  expect parse("start write 4294967295\nstart read 1", 3)
+    == [:start_write(4294967295), :start_read(1)]
+  expect parse("traffic 9\nwait 0\nunplug 0\nplug 2", 3)
+    == [:traffic(9), :wait(0), :unplug(0), :plug(2)]
+}
+
+test "a mistake is reported with its line" {
+  expect parse("write 1\n\nwrite", 3) fails Mistake { line: 3, problem: :unknown }
+  expect parse(each("write -1", "write 4294967296", "write 2.5"), 3) fails Mistake {
+    line: 1,
+    problem: :bad_tariff,
+  }
+
+  expect parse("wait -1", 3) fails Mistake { line: 1, problem: :bad_count }
+  expect parse(each("read 3", "plug -1"), 3) fails Mistake { line: 1, problem: :bad_controller }
+  expect parse("read 0", 3) fails Mistake { line: 1, problem: :writer_reads }
+}
