@@ -8,7 +8,14 @@ pub port Journal {
 
 pub type Answer = right(Tariff) | wrong(Tariff) | uncertain
 
+pub type Fault =
+  | max_counter(id: Size)   // Sets each counter that a controller keeps to its maximum.
+  | scramble(id: Size)      // Replaces all of a controller's memory.
+  | garble(messages: Size)  // Replaces that many queued messages, or all if there are fewer.
+
 pub type Event =
+  | corrupted(Fault)
+  | strayed(id: Size)  // It finished an operation that only its scrambled memory asked for.
   | relabeled(before: Version, after: Version)
   | wrote(Entry)
   | answered(reader: Size, Answer)

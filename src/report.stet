@@ -53,6 +53,11 @@ fn describe(event: Event) -> Text {
     :answered(id, :right(tariff)) => "controller {id} read {tariff}"
     :answered(id, :wrong(tariff)) => "controller {id} read {tariff}, which is WRONG"
     :answered(id, :uncertain) => "controller {id} is UNCERTAIN: no single newest version"
+    :corrupted(:max_counter(id)) => "FAULT: controller {id}'s counter is set to its maximum"
+    :corrupted(:scramble(id)) => "FAULT: controller {id}'s memory is scrambled"
+    :corrupted(:garble(count)) =>
+      "FAULT: {count.with_noun("queued message is", "queued messages are")} garbled"
+    :strayed(id) => "controller {id} finished an operation that nobody asked for"
     :stuck(id) => "controller {id} is waiting for a majority"
     :skipped(id) => "controller {id} is still waiting for a majority, and takes nothing new"
     :unplugged(id) => "controller {id} is unplugged"

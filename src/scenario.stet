@@ -1,6 +1,7 @@
 // The steps that drive a simulation.
 import random
 import ./controller { writer_id }
+import ./events { Fault }
 import ./register { Tariff }
 import ./simulation { Setup, Simulation }
 
@@ -12,6 +13,7 @@ pub type Step =
   | wait(ticks: Size)
   | unplug(id: Size)
   | plug(id: Size)
+  | corrupt(Fault)
 
 type Player { simulation: Simulation, rng: random.Rng }
 
@@ -31,6 +33,7 @@ fn Player.perform(edit self, step: Step) {
     :wait(ticks) => for _ in 0..ticks { @simulation.tick() }
     :unplug(id) => @simulation.unplug(id)
     :plug(id) => @simulation.plug(id)
+    :corrupt(fault) => @simulation.corrupt(fault, @rng.next())
   }
 }
 

@@ -63,3 +63,42 @@ test "traffic stops at a write that can't reach a majority" {
 test "the same seed gives the same run" (seed: u64) {
   expect events_of(cluster(5, seed), [:traffic(5)]) == events_of(cluster(5, seed), [:traffic(5)])
 }
+
+test "one write recovers from every counter at its maximum" (seed: u64) {
+  var steps: List<Step> = [:start_write(25), :finish(0)]
+  for id in 0..5 { steps.push(:corrupt(:max_counter(id))) }
+  steps += [:start_write(30), :finish(0)]
+  for id in 1..5 { steps.push(:start_read(id)) }
+
+  events = events_of(cluster(5, seed), steps)
+  expect events.any(event => event is :relabeled(before, _) and before.counter == 15)
+  expect answers(events) == List.filled(4, Answer.right(30))
+}
+
+test "a full counter on a stale controller misleads reads until the next write" (seed: u64) {
+  events = events_of(cluster(3, seed), [
+    :unplug(2),
+    :start_write(25),
+    :finish(0),
+    :wait(10),
+    :corrupt(:max_counter(2)),
+    :plug(2),
+    :unplug(0),
+    :start_read(1),
+    :finish(1),
+    :plug(0),
+    :start_write(30),
+    :finish(0),
+    :start_read(1),
+  ])
+  expect answers(events) == [:wrong(0), :right(30)]
+}
+
+test "no more messages are garbled than were asked for, or than are queued" {
+  garbled = events_of(cluster(5, 1, loss: 0), [
+    :start_write(25),
+    :corrupt(:garble(2)),
+    :corrupt(:garble(9)),
+  ])
+  expect garbled[..2] == [:corrupted(:garble(2)), :corrupted(:garble(5))]
+}

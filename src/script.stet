@@ -42,6 +42,9 @@ fn parse_instruction(words: [Str], controllers: ClusterSize) -> List<Step> {
     ["wait", ticks] => [:wait(parse_count(ticks))]
     ["unplug", id] => [:unplug(parse_controller(id, controllers))]
     ["plug", id] => [:plug(parse_controller(id, controllers))]
+    ["max-counter", id] => [:corrupt(:max_counter(parse_controller(id, controllers)))]
+    ["scramble", id] => [:corrupt(:scramble(parse_controller(id, controllers)))]
+    ["garble", messages] => [:corrupt(:garble(parse_count(messages)))]
     else => fail Problem.unknown
   }
 }

@@ -5,6 +5,8 @@ test "each instruction becomes its steps" {
     == [:start_write(4294967295), :start_read(1)]
   expect parse("traffic 9\nwait 0\nunplug 0\nplug 2", 3)
     == [:traffic(9), :wait(0), :unplug(0), :plug(2)]
+  expect parse("max-counter 1\nscramble 0\ngarble 8", 3)
+    == [:corrupt(:max_counter(1)), :corrupt(:scramble(0)), :corrupt(:garble(8))]
 }
 
 test "a mistake is reported with its line" {

@@ -1,11 +1,14 @@
 // Runs a cluster of controllers on the simulated network, one tick at a time, and judges its reads.
+import random
 import ./controller { Controller, writer_id }
-import ./events { Answer, Journal }
+import ./events { Answer, Fault, Journal }
 import ./history { History }
 import ./network { Conditions, Envelope, Network }
+import ./noise { Noise }
 import ./register { Entry, Tariff }
 import ./rounds { ClusterSize, Outcome }
 import ./writer { Writer }
+import ./versions
 
 pub data Setup { controllers: ClusterSize, conditions: Conditions, seed: u64 }
 
@@ -47,6 +50,32 @@ pub fn Simulation.unplug(edit self, id: Size) {
 pub fn Simulation.plug(edit self, id: Size) {
   @network.plug(id)
   @note(:plugged(id))
+}
+
+pub fn Simulation.corrupt(edit self, fault: Fault, seed: u64) {
+  var noise = Noise { rng: random.new(seed), real: @writer().issuer.latest }
+  match fault {
+    :max_counter(id) => {
+      edit victim = @nodes[id].controller
+      victim.held.version.counter = versions.max_counter
+      if edit victim.role is :writer(role) { role.issuer.latest.counter = versions.max_counter }
+    }
+    :scramble(id) => {
+      @nodes[id].controller = noise.controller(@nodes[id].controller)
+      @nodes[id].call = none  // It has forgotten what it was asked to do.
+    }
+    :garble(limit) => {
+      noise.rng.shuffle(edit @network.queue)
+      count = min(limit, @network.queue.size)
+      for edit envelope in @network.queue[..count] {
+        envelope.message = noise.message(envelope.message)
+      }
+
+      return @note(:corrupted(:garble(count)))
+    }
+  }
+
+  @note(:corrupted(fault))
 }
 
 pub fn Simulation.start_write(edit self, tariff: Tariff) {
@@ -104,7 +133,7 @@ fn Simulation.hand_over(edit self, envelope: Envelope) {
 }
 
 fn Simulation.finish_call(edit self, id: Size, outcome: Outcome) {
-  call = @nodes[id].call.take() else panic("an operation ended that nobody began")
+  call = @nodes[id].call.take() else return @note(:strayed(id))
   match outcome {
     :written => {
       @history.finish_write()
