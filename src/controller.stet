@@ -51,6 +51,22 @@ pub fn Controller.request(self) -> Message? {
   :request(@round().tag, try request)
 }
 
+pub fn Message.entry(self) -> Entry? {
+  match self {
+    :request(_, :query) => none
+    :request(_, :store(entry)) => entry
+    :reply(reply) => reply.held
+  }
+}
+
+// The entry that it holds, and those that its operation is working with.
+pub fn Controller.entries(self) -> List<Entry> {
+  request = @request() else return [@held]
+  var entries = @round().answers() + [@held]
+  if request.entry() is some(offered) { entries.push(offered) }
+  entries
+}
+
 pub fn Controller.receive(edit self, sender: Size, message: Message) -> Action {
   require sender < @round().replies.size
 

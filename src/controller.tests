@@ -27,7 +27,7 @@ fn finish(edit nodes: [Controller], caller: Size, reachable: [Size]) -> Outcome 
 test "a read through another majority sees the write" {
   var nodes = List.filled_by(3, id => Controller(id, 3))
   nodes[0].start_write(25)
-  expect finish(edit nodes, 0, [0, 1]) == :written
+  expect finish(edit nodes, 0, [0, 1]) == :written(entry(1, [0], 1, 25))
   nodes[2].start_read()
   expect finish(edit nodes, 2, [2, 1]) == :tariff(25)
   expect nodes[2].held.tariff == 25
@@ -37,5 +37,5 @@ test "a corrupted round that seems to have every answer still ends" {
   var nodes = List.filled_by(3, id => Controller(id, 3))
   round = Round { tag: 9, replies: List.filled(3, some(entry(7, [1], 15, 99))) }
   nodes[0].role = :writer(Writer { round, phase: :collecting(25) })
-  expect finish(edit nodes, 0, [0, 1]) == :written
+  expect finish(edit nodes, 0, [0, 1]) is :written(stored) and stored.tariff == 25
 }

@@ -1,5 +1,6 @@
 // What happens in a simulation, as it's told to whoever is watching.
 import ./register { Entry, Tariff }
+import ./trust { Doubt }
 import ./versions { Version }
 
 pub port Journal {
@@ -18,7 +19,10 @@ pub type Event =
   | strayed(id: Size)  // It finished an operation that only its scrambled memory asked for.
   | relabeled(before: Version, after: Version)
   | wrote(Entry)
-  | answered(reader: Size, Answer)
+  | answered(reader: Size, Answer, was_trusted: Bool)
+  | trusted         // Reads that begin from now on are trustworthy.
+  | doubted(Doubt)  // Trust was lost with no new fault.
+  | ended(Doubt?)
   | stuck(id: Size)    // Its operation stays open, and ends once it can reach a majority.
   | skipped(id: Size)  // It was asked to start an operation while it was stuck.
   | unplugged(id: Size)

@@ -10,7 +10,8 @@ const steady = "-n 3 --loss 0 --delay 1"
 
 test "a script from a file or from standard input prints a timeline" with scenarios {
   expected = CommandResult {
-    stdout: "     4  wrote 25 as L1.1\n     8  controller 2 read 25\n\n"
+    stdout: "     4  wrote 25 as L1.1\n     8  controller 2 read 25\n"
+      + "    10  the run ends, and reads are trustworthy\n\n"
       + "Writes: 1, with 0 new labels\nReads: 1 right, 0 uncertain, 0 wrong\n",
   }
 

@@ -1,5 +1,6 @@
 // Prints a simulation's events as a timeline, and then a summary.
 import ./events { Answer, Event, Journal }
+import ./trust { Doubt }
 import ./versions { Version }
 
 type Tally { right: Int = 0, uncertain: Int = 0, wrong: Int = 0 }
@@ -29,7 +30,7 @@ pub Report is Journal {
     match event {
       :relabeled(_, _) => @new_labels += 1
       :wrote(_) => @writes += 1
-      :answered(_, answer) => @reads.add(answer)
+      :answered(_, answer, _) => @reads.add(answer)
       else => {}
     }
   }
@@ -43,6 +44,15 @@ pub fn Report.print_summary(self) {
 
 fn version_name(version: Version) -> Text { "L{version.label.id}.{version.counter}" }
 
+fn explain(doubt: Doubt) -> Text {
+  match doubt {
+    :needs_write => "a new write has to finish first"
+    :leftover(:controller(id)) => "controller {id} has a leftover version"
+    :leftover(:network) => "a queued message has a leftover version"
+    :late_replies => "replies from before the fault may still arrive"
+  }
+}
+
 fn describe(event: Event) -> Text {
   match event {
     :relabeled(before, after) => {
@@ -50,13 +60,17 @@ fn describe(event: Event) -> Text {
       "{version_name(before)} {why}, so the writer makes label L{after.label.id}"
     }
     :wrote(entry) => "wrote {entry.tariff} as {version_name(entry.version)}"
-    :answered(id, :right(tariff)) => "controller {id} read {tariff}"
-    :answered(id, :wrong(tariff)) => "controller {id} read {tariff}, which is WRONG"
-    :answered(id, :uncertain) => "controller {id} is UNCERTAIN: no single newest version"
+    :answered(id, :right(tariff), _) => "controller {id} read {tariff}"
+    :answered(id, :wrong(tariff), _) => "controller {id} read {tariff}, which is WRONG"
+    :answered(id, :uncertain, _) => "controller {id} is UNCERTAIN: no single newest version"
     :corrupted(:max_counter(id)) => "FAULT: controller {id}'s counter is set to its maximum"
     :corrupted(:scramble(id)) => "FAULT: controller {id}'s memory is scrambled"
     :corrupted(:garble(count)) =>
       "FAULT: {count.with_noun("queued message is", "queued messages are")} garbled"
+    :trusted => "RECOVERED: reads that begin from now on are trustworthy"
+    :doubted(doubt) => "DOUBT: the writer's record no longer covers everyone: {explain(doubt)}"
+    :ended(none) => "the run ends, and reads are trustworthy"
+    :ended(some(doubt)) => "the run ends, and reads aren't trustworthy: {explain(doubt)}"
     :strayed(id) => "controller {id} finished an operation that nobody asked for"
     :stuck(id) => "controller {id} is waiting for a majority"
     :skipped(id) => "controller {id} is still waiting for a majority, and takes nothing new"

@@ -18,7 +18,7 @@ pub data Reply { tag: u16, held: Entry }
 pub type Replies = List<Entry?> where it.size <= max_controllers
 pub data Round { tag: u16, replies: Replies }
 
-pub type Outcome = written | tariff(Tariff) | uncertain
+pub type Outcome = written(Entry) | tariff(Tariff) | uncertain
 pub type Progress = waiting | new_round | finished(Outcome)
 
 pub fn Round.new(controllers: ClusterSize) -> Round {

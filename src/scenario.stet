@@ -22,6 +22,7 @@ pub fn play(setup: Setup, steps: [Step]) {
   var player = Player { simulation: Simulation(setup), rng: random.stream(setup.seed, 1) }
   for step in steps { player.perform(step) }
   for id in 0..setup.controllers { player.perform(:finish(id)) }
+  player.simulation.end()
 }
 
 fn Player.perform(edit self, step: Step) {

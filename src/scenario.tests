@@ -15,7 +15,7 @@ fn events_of(setup: Setup, steps: [Step]) -> List<Event> {
 }
 
 fn answers(events: [Event]) -> List<Answer> {
-  events.filter_map(event => if event is :answered(_, answer) { answer } else { none })
+  events.filter_map(event => if event is :answered(_, answer, _) { answer } else { none })
 }
 
 fn cluster(controllers: rounds.ClusterSize, seed: u64, loss: network.LossPercent = 20) -> Setup {

@@ -5,20 +5,28 @@ import ./events { Answer, Fault, Journal }
 import ./history { History }
 import ./network { Conditions, Envelope, Network }
 import ./noise { Noise }
-import ./register { Entry, Tariff }
+import ./register { Tariff }
 import ./rounds { ClusterSize, Outcome }
 import ./writer { Writer }
-import ./versions
+import ./trust { Sighting, Snapshot, Trust }
+import ./versions { Version }
 
 pub data Setup { controllers: ClusterSize, conditions: Conditions, seed: u64 }
 
-// An operation that a controller was asked for, and the history's floor when it began.
-data Call { floor: Size }
+// An operation that a controller was asked for, with the history's floor when it began.
+data Call { began_at: Int, floor: Size }
 
 // A controller, with what the simulator keeps about it.
 data Node { controller: Controller, call: Call? = none, sent_at: Int = 0 }
 
-pub type Simulation { now: Int = 0, nodes: List<Node>, network: Network, history: History }
+pub type Simulation {
+  now: Int = 0,
+  nodes: List<Node>,
+  network: Network,
+  history: History,
+  trust: Trust = Trust(),
+  has_issued: Bool = false,
+}
 
 pub fn Simulation.new(setup: Setup) -> Simulation {
   Simulation {
@@ -71,10 +79,12 @@ pub fn Simulation.corrupt(edit self, fault: Fault, seed: u64) {
         envelope.message = noise.message(envelope.message)
       }
 
+      if count > 0 { @trust.note_fault(@now + @round_trip()) }
       return @note(:corrupted(:garble(count)))
     }
   }
 
+  @trust.note_fault(@now + @round_trip())
   @note(:corrupted(fault))
 }
 
@@ -94,7 +104,7 @@ pub fn Simulation.start_read(edit self, id: Size) {
 }
 
 fn Simulation.begin_call(edit self, id: Size) {
-  @nodes[id].call = Call { floor: @history.floor }
+  @nodes[id].call = Call { began_at: @now, floor: @history.floor }
   @broadcast(id)
 }
 
@@ -110,6 +120,41 @@ pub fn Simulation.tick(edit self) {
   for id in 0..@size() {
     if @now - @nodes[id].sent_at >= @round_trip() { @broadcast(id) }
   }
+
+  // Apart from a fault, only a new version can end a trusted period.
+  if replace(edit @has_issued, false) or @trust.since is none { @review_trust() }
+}
+
+fn Simulation.review_trust(edit self) {
+  was_trusted = @trust.since is not none
+  match @trust.review(@now, @snapshot()) {
+    some(doubt) => if was_trusted { @note(:doubted(doubt)) }
+    none => if not was_trusted { @note(:trusted) }
+  }
+}
+
+fn Simulation.snapshot(self) -> Snapshot {
+  var sightings = List<Sighting>()
+  for id, node in @nodes {
+    for entry in node.controller.entries() {
+      sightings.push(Sighting { place: :controller(id), entry })
+    }
+  }
+
+  for envelope in @network.queue {
+    if envelope.message.entry() is some(entry) {
+      sightings.push(Sighting { place: :network, entry })
+    }
+  }
+
+  held = @nodes.map(node => node.controller.held)
+  Snapshot { sightings, held, is_writing: @is_busy(writer_id) }
+}
+
+// Lets the last messages arrive, and says whether any doubt is left.
+pub fn Simulation.end(edit self) {
+  for _ in 0..@round_trip() { @tick() }
+  @note(:ended(@trust.doubt(@now, @snapshot())))
 }
 
 fn Simulation.writer(self) -> read Writer {
@@ -124,31 +169,40 @@ fn Simulation.hand_over(edit self, envelope: Envelope) {
     :nothing => {}
     :answer(reply) => @network.send(@now, id, envelope.sender, reply)
     :broadcast => {
-      after = @writer().issuer.latest
-      if after.label != before.label { @note(:relabeled(before, after)) }
+      if id == writer_id { @note_issued(before) }
       @broadcast(id)
     }
     :finished(outcome) => @finish_call(id, outcome)
   }
 }
 
+fn Simulation.note_issued(edit self, before: Version) {
+  :storing(entry) = @writer().phase else panic("the writer's new round is always a store")
+  if entry.version.label != before.label { @note(:relabeled(before, entry.version)) }
+  if @nodes[writer_id].call is not none { @trust.note_issued(entry) }
+  @has_issued = true
+}
+
 fn Simulation.finish_call(edit self, id: Size, outcome: Outcome) {
   call = @nodes[id].call.take() else return @note(:strayed(id))
+  was_trusted = @trust.covers(call.began_at)
   match outcome {
-    :written => {
+    :written(entry) => {
       @history.finish_write()
-      @note(:wrote(Entry { version: @writer().issuer.latest, tariff: @history.latest() }))
+      @note(:wrote(entry))
     }
     :tariff(tariff) => {
       answer = @judge(call, tariff)
-      @note(:answered(id, answer))
+      @note(:answered(id, answer, was_trusted))
     }
-    :uncertain => @note(:answered(id, :uncertain))
+    :uncertain => @note(:answered(id, :uncertain, was_trusted))
   }
 }
 
 fn Simulation.judge(edit self, call: Call, tariff: Tariff) -> Answer {
   write = @history.source(tariff, call.floor) else return :wrong(tariff)
-  @history.mark_seen(write)
+
+  // A read that began before trust came back may be right by luck, so it can't bind trusted ones.
+  if @trust.since is none or @trust.covers(call.began_at) { @history.mark_seen(write) }
   :right(tariff)
 }

@@ -41,7 +41,7 @@ pub fn Writer.receive(edit self, sender: Size, reply: Reply) -> Progress {
     :storing(entry) => {
       if quorum.any(answer => answer != entry) { return @store(entry.tariff, quorum) }
       @phase = :idle
-      :finished(:written)
+      :finished(:written(entry))
     }
   }
 }

@@ -26,7 +26,7 @@ test "a write collects from a majority, and then stores on one" {
   offered = entry(1, [0], 1, 25)
   expect writer.request() == :store(offered)
   for sender in 0..controllers / 2 { expect writer.hear(sender, offered) == :waiting }
-  expect writer.hear(controllers - 1, offered) == :finished(:written)
+  expect writer.hear(controllers - 1, offered) == :finished(:written(offered))
   expect writer.request() is none
   expect writer.hear(0, offered) == :waiting
 }

@@ -1,0 +1,42 @@
+import ./helpers { entry }
+
+fn holding(held: [Entry]) -> Snapshot {
+  sightings = List.filled_by(held.size, id => Sighting { place: :controller(id), entry: held[id] })
+  Snapshot { sightings, held, is_writing: false }
+}
+
+test "after a fault, trust needs a write, no leftovers and a drained network" {
+  before = register.factory_entry
+  after = entry(2, [1], 0, 25)
+  var trust = Trust()
+  expect trust.covers(0)
+
+  trust.note_fault(20)
+  expect trust.review(10, holding([before, before, before])) == :needs_write
+  trust.note_issued(after)
+  expect trust.review(11, holding([after, after, before])) == :leftover(:controller(2))
+  expect trust.review(19, holding([after, after, after])) == :late_replies
+  expect not trust.covers(19)
+  expect trust.review(20, holding([after, after, after])) is none
+  expect trust.covers(20) and not trust.covers(19)
+}
+
+test "trust doesn't come back until the last write is done and on a majority" {
+  earlier = entry(2, [1], 0, 25)
+  last = entry(2, [1], 1, 30)
+  var trust = Trust()
+  trust.note_fault(0)
+  for issued in [earlier, last] { trust.note_issued(issued) }
+  expect trust.review(1, holding([last, earlier, earlier])) == :needs_write
+  expect trust.review(2, Snapshot { ..holding([last, last, earlier]), is_writing: true })
+    == :needs_write
+  expect trust.review(3, holding([last, last, earlier])) is none
+}
+
+test "trust is lost when a new version doesn't beat one that's still held" {
+  unrelated = entry(40, [39], 0, 25)
+  var trust = Trust()
+  trust.note_issued(unrelated)
+  expect trust.review(5, holding([unrelated, register.factory_entry])) == :leftover(:controller(1))
+  expect not trust.covers(5)
+}
