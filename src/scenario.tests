@@ -102,3 +102,93 @@ test "no more messages are garbled than were asked for, or than are queued" {
   ])
   expect garbled[..2] == [:corrupted(:garble(2)), :corrupted(:garble(5))]
 }
+
+// A step of any kind, on small numbers, so that controllers and tariffs often coincide.
+fn random_step(edit rng: random.Rng, controllers: rounds.ClusterSize) -> Step {
+  id = rng.below(controllers)
+  match rng.below(16) {
+    0 | 1 => :start_write(u32(rng.below(3)))
+    2 | 3 | 4 => :start_read(rng.between(1, controllers - 1))
+    5 | 6 => :traffic(rng.below(5))
+    7 | 8 => :wait(rng.below(8))
+    9 => :unplug(id)
+    10 | 11 | 12 => :plug(id)
+    13 => :corrupt(:max_counter(id))
+    14 => :corrupt(:scramble(id))
+    else => :corrupt(:garble(rng.below(20)))
+  }
+}
+
+fn random_steps(seed: u64, controllers: rounds.ClusterSize) -> List<Step> {
+  var rng = random.new(seed)
+  List.filled_by(40, _ => random_step(edit rng, controllers))
+}
+
+fn expect_trusted_reads_right(events: [Event]) {
+  for event in events {
+    if event is :answered(_, answer, true) { expect answer is :right(_) }
+  }
+}
+
+test "trusted reads are right, and traffic restores trust, whatever came before" (
+  controllers: rounds.ClusterSize,
+  seed: u64,
+) {
+  var steps = random_steps(seed, controllers)
+  for id in 0..controllers { steps.push(:plug(id)) }
+  steps += [:traffic(20), :start_read(1)]
+
+  events = events_of(cluster(controllers, seed), steps)
+  expect_trusted_reads_right(events)
+  expect events.any(event => event is :answered(_, _, true))
+  expect events.last() == :ended(none)
+}
+
+// The first write shows the writer every rival, and the second beats them all.
+test "with no loss, two writes on a quiet network recover from total corruption" (
+  controllers: rounds.ClusterSize,
+  seed: u64,
+) {
+  var steps: List<Step> = [:traffic(2)]
+  for id in 0..controllers { steps.push(:corrupt(:scramble(id))) }
+  steps += [:corrupt(:garble(1000)), :wait(200)]
+  steps += [:start_write(25), :finish(0), :wait(10), :start_write(30), :finish(0), :wait(10)]
+  steps.push(:start_read(1))
+
+  events = events_of(cluster(controllers, seed, loss: 0), steps)
+  expect events.last_items(2) == [:answered(1, :right(30), true), :ended(none)]
+}
+
+test "with no corruption, unplugging controllers never spoils a read" (seed: u64) {
+  controllers = each(3, 4, 5)
+  steps = random_steps(seed, controllers).filter(step => step is not :corrupt(_))
+  for event in events_of(cluster(controllers, seed, loss: 40), steps) {
+    if event is :answered(_, answer, was_trusted) { expect answer is :right(_) and was_trusted }
+  }
+}
+
+test "a rival on an unplugged controller keeps reads in doubt, however right they are" (seed: u64) {
+  events = events_of(cluster(3, seed), [:unplug(2), :corrupt(:max_counter(2)), :traffic(10)])
+  expect answers(events).all(answer => answer is :right(_))
+  expect not events.has(:trusted)
+  expect events.last() == :ended(:leftover(:controller(2)))
+}
+
+test "a controller that was away for more labels than the record holds makes reads uncertain" {
+  events = events_of(cluster(3, 1, loss: 0), [
+    :unplug(2),
+    :traffic(600),
+    :wait(50),
+    :plug(2),
+    :unplug(1),
+    :start_read(2),
+    :finish(2),
+    :start_write(25),
+    :finish(0),
+    :wait(10),
+    :start_read(2),
+  ])
+  expect_trusted_reads_right(events)
+  expect events.has(:doubted(:leftover(:controller(2))))
+  expect answers(events).last_items(2) == [:uncertain, :right(25)]
+}
