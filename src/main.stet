@@ -54,5 +54,5 @@ fn main() -> u8 {
   var output = Report(not options.quiet)
   with Journal = edit output { scenario.play(setup, steps) }
   output.print_summary()
-  0
+  if output.has_broken_trust() { 1 } else { 0 }
 }

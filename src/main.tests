@@ -12,7 +12,7 @@ test "a script from a file or from standard input prints a timeline" with scenar
   expected = CommandResult {
     stdout: "     4  wrote 25 as L1.1\n     8  controller 2 read 25\n"
       + "    10  the run ends, and reads are trustworthy\n\n"
-      + "Writes: 1, with 0 new labels\nReads: 1 right, 0 uncertain, 0 wrong\n",
+      + "Writes: 1, with 0 new labels\nReads while trustworthy: 1 right, 0 uncertain, 0 wrong\n",
   }
 
   with_tool(() => {
@@ -33,5 +33,40 @@ test "bad input is refused before anything runs" with scenarios {
     for option in ["-n 1", "-n 16", "--loss 100", "--delay 0", "--delay 1001"] {
       expect run_command("play script {option}").exit_code == 2
     }
+  })
+}
+
+test "the summary says when reads became trustworthy again" with scenarios {
+  input = "write 25\nmax-counter 0\nmax-counter 1\nread 1\nwrite 30\nread 2"
+  with_tool(() => {
+    expect run_command("{steady} play -", input: input) == CommandResult {
+      stdout: """
+             4  wrote 25 as L1.1
+             4  FAULT: controller 0's counter is set to its maximum
+             4  FAULT: controller 1's counter is set to its maximum
+             8  controller 1 read 25
+            10  L1.15 is full, so the writer makes label L2
+            12  wrote 30 as L2.0
+            12  RECOVERED: reads that begin from now on are trustworthy
+            16  controller 2 read 30
+            18  the run ends, and reads are trustworthy
+
+        Writes: 2, with 1 new label
+        Reads while trustworthy: 1 right, 0 uncertain, 0 wrong
+        Reads while in doubt: 1 right, 0 uncertain, 0 wrong
+        In doubt from tick 4, and after 1 write, trustworthy again at tick 12
+
+        """,
+    }
+  })
+}
+
+test "the summary says why reads aren't trustworthy yet" with scenarios {
+  with_tool(() => {
+    expect run_command("{steady} -q play -", input: "unplug 2\nscramble 2\nwrite 25").stdout
+      .ends_with(
+        "tick 0, and after 1 write, NOT trustworthy yet, since controller 2 has a leftover version\n"
+      )
+    expect not run_command("{steady} -q play -", input: "garble 5").stdout.contains("doubt")
   })
 }

@@ -15,11 +15,17 @@ fn Tally.add(edit self, answer: Answer) {
 
 fn Tally.summary(self) -> Text { "{@right} right, {@uncertain} uncertain, {@wrong} wrong" }
 
+// A period in which reads aren't trustworthy, with the number of writes that were done before it.
+type Outage { began_at: Int, writes_before: Int }
+
 pub type Report {
   shows_timeline: Bool,
   writes: Int = 0,
   new_labels: Int = 0,
-  reads: Tally = Tally {},
+  trusted_reads: Tally = Tally {},
+  other_reads: Tally = Tally {},
+  outage: Outage? = none,
+  past_outages: List<Text> = [],
 }
 
 pub fn Report.new(shows_timeline: Bool) -> Report { Report { shows_timeline } }
@@ -30,16 +36,35 @@ pub Report is Journal {
     match event {
       :relabeled(_, _) => @new_labels += 1
       :wrote(_) => @writes += 1
-      :answered(_, answer, _) => @reads.add(answer)
-      else => {}
+      :answered(_, answer, true) => @trusted_reads.add(answer)
+      :answered(_, answer, false) => @other_reads.add(answer)
+      :corrupted(:garble(0)) => {}
+      :corrupted(_) | :doubted(_) => {
+        @outage = @outage else Outage { began_at: tick, writes_before: @writes }
+      }
+      :trusted => @end_outage("trustworthy again at tick {tick}")
+      :ended(some(doubt)) => @end_outage("NOT trustworthy yet, since {explain(doubt)}")
+      :ended(none) | :strayed(_) | :stuck(_) | :skipped(_) | :unplugged(_) | :plugged(_) => {}
     }
   }
 }
 
+fn Report.end_outage(edit self, ending: Str) {
+  outage = @outage.take() else panic("trust is only lost by a fault or a doubt")
+  writes = (@writes - outage.writes_before).with_noun("write", "writes")
+  @past_outages.push("In doubt from tick {outage.began_at}, and after {writes}, {ending}")
+}
+
+// This would be a bug in the controllers' rules, or in how trust is decided.
+pub fn Report.has_broken_trust(self) -> Bool { @trusted_reads.uncertain + @trusted_reads.wrong > 0 }
+
 pub fn Report.print_summary(self) {
   if @shows_timeline { Console.print("") }
   Console.print("Writes: {@writes}, with {@new_labels.with_noun("new label", "new labels")}")
-  Console.print("Reads: {@reads.summary()}")
+  Console.print("Reads while trustworthy: {@trusted_reads.summary()}")
+  if @past_outages.is_empty() { return }
+  Console.print("Reads while in doubt: {@other_reads.summary()}")
+  for line in @past_outages { Console.print(line) }
 }
 
 fn version_name(version: Version) -> Text { "L{version.label.id}.{version.counter}" }

@@ -9,4 +9,4 @@ expect_text() {
 # The largest cluster fills its counter hundreds of times, and no read suffers.
 echo 'traffic 5000' | "$PROGRAM" play - -q -n 15 > out
 expect_text out 'Writes: 5000, with 312 new labels'
-expect_text out ' 0 uncertain, 0 wrong'
+expect_text out ' right, 0 uncertain, 0 wrong'
