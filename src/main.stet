@@ -9,18 +9,20 @@ import ./rounds { ClusterSize }
 import ./scenario { Step }
 import ./script
 import ./simulation { Setup }
+import ./storm { Storm }
 
 // Simulates meter controllers that share a tariff, and shows how they recover from corruption.
 data Options {
-  controllers: ClusterSize = 5,  // how many there are, from 2 to 15
+  controllers: ClusterSize = 5,  // how many there are
   seed: u64 = 1,                 // the same seed gives the same run
-  loss: LossPercent = 10,        // the percentage of messages that are lost, up to 99
-  delay: Delay = 5,              // the most ticks that a message takes, up to 1000
+  loss: LossPercent = 10,        // the percentage of messages that are lost
+  delay: Delay = 5,              // the most ticks that a message takes
   quiet: Bool,                   // print only the summary
   command: Command,
 }
 
 type Command =
+  | storm(Storm)                  // corrupt a busy cluster, and watch it recover
   | play(script: cli.FileOrDash)  // follow a script, or standard input for -
 
 Options is cli.Cli {
@@ -39,6 +41,8 @@ fn read_script(file: cli.FileOrDash, controllers: ClusterSize) -> List<Step> {
 
 fn steps_for(options: Options) -> List<Step> {
   match options.command {
+    :storm(storm) => storm.steps(options.controllers, options.seed)
+      else fail BadInput { message: "there are only {options.controllers} controllers to corrupt" }
     :play(file) => read_script(file, options.controllers)
   }
 }

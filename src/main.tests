@@ -70,3 +70,18 @@ test "the summary says why reads aren't trustworthy yet" with scenarios {
     expect not run_command("{steady} -q play -", input: "garble 5").stdout.contains("doubt")
   })
 }
+
+test "a storm ends in recovery" (seed: u64) with scenarios {
+  with_tool(() => {
+    result = run_command("storm --after 15 --seed {seed}")
+    expect result.exit_code == 0
+    expect result.stdout.count("FAULT") == 5 and result.stdout.count("RECOVERED") == 1
+  })
+}
+
+test "a storm can't corrupt more controllers than there are" with scenarios {
+  with_tool(() => {
+    expect run_command("storm -n 3 --scramble 4")
+      == CommandResult { exit_code: 2, stderr: "meters: there are only 3 controllers to corrupt\n" }
+  })
+}
