@@ -9,6 +9,9 @@ pub port Journal {
 
 pub type Answer = right(Tariff) | wrong(Tariff) | uncertain
 
+// `was_trusted` is whether reads were trustworthy for all of the time that this one took.
+pub data Reading { reader: Size, began_at: Int, answer: Answer, was_trusted: Bool }
+
 pub type Fault =
   | max_counter(id: Size)   // Sets each counter that a controller keeps to its maximum.
   | scramble(id: Size)      // Replaces all of a controller's memory.
@@ -19,7 +22,7 @@ pub type Event =
   | strayed(id: Size)  // It finished an operation that only its scrambled memory asked for.
   | relabeled(before: Version, after: Version)
   | wrote(Entry)
-  | answered(reader: Size, Answer, was_trusted: Bool)
+  | answered(Reading)
   | trusted         // Reads that begin from now on are trustworthy.
   | doubted(Doubt)  // Trust was lost with no new fault.
   | ended(Doubt?)

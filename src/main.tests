@@ -10,7 +10,7 @@ const steady = "-n 3 --loss 0 --delay 1"
 
 test "a script from a file or from standard input prints a timeline" with scenarios {
   expected = CommandResult {
-    stdout: "     4  wrote 25 as L1.1\n     8  controller 2 read 25\n"
+    stdout: "     4  wrote 25 as L1.1\n     8  controller 2 read 25 (began at 4)\n"
       + "    10  the run ends, and reads are trustworthy\n\n"
       + "Writes: 1, with 0 new labels\nReads while trustworthy: 1 right, 0 uncertain, 0 wrong\n",
   }
@@ -44,11 +44,11 @@ test "the summary says when reads became trustworthy again" with scenarios {
              4  wrote 25 as L1.1
              4  FAULT: controller 0's counter is set to its maximum
              4  FAULT: controller 1's counter is set to its maximum
-             8  controller 1 read 25
+             8  controller 1 read 25 (began at 4)
             10  L1.15 is full, so the writer makes label L2
             12  wrote 30 as L2.0
             12  RECOVERED: reads that begin from now on are trustworthy
-            16  controller 2 read 30
+            16  controller 2 read 30 (began at 12)
             18  the run ends, and reads are trustworthy
 
         Writes: 2, with 1 new label

@@ -1,5 +1,5 @@
 // Prints a simulation's events as a timeline, and then a summary.
-import ./events { Answer, Event, Journal }
+import ./events { Answer, Event, Journal, Reading }
 import ./trust { Doubt }
 import ./versions { Version }
 
@@ -36,8 +36,8 @@ pub Report is Journal {
     match event {
       :relabeled(_, _) => @new_labels += 1
       :wrote(_) => @writes += 1
-      :answered(_, answer, true) => @trusted_reads.add(answer)
-      :answered(_, answer, false) => @other_reads.add(answer)
+      :answered(reading) if reading.was_trusted => @trusted_reads.add(reading.answer)
+      :answered(reading) => @other_reads.add(reading.answer)
       :corrupted(:garble(0)) => {}
       :corrupted(_) | :doubted(_) => {
         @outage = @outage else Outage { began_at: tick, writes_before: @writes }
@@ -78,6 +78,17 @@ fn explain(doubt: Doubt) -> Text {
   }
 }
 
+// Reads overlap, so one that ends later may rightly have an older tariff, if it began earlier.
+fn describe_reading(reading: Reading) -> Text {
+  result = match reading.answer {
+    :right(tariff) => "read {tariff}"
+    :wrong(tariff) => "read {tariff}, which is WRONG"
+    :uncertain => "is UNCERTAIN: no single newest version"
+  }
+
+  "controller {reading.reader} {result} (began at {reading.began_at})"
+}
+
 fn describe(event: Event) -> Text {
   match event {
     :relabeled(before, after) => {
@@ -85,9 +96,7 @@ fn describe(event: Event) -> Text {
       "{version_name(before)} {why}, so the writer makes label L{after.label.id}"
     }
     :wrote(entry) => "wrote {entry.tariff} as {version_name(entry.version)}"
-    :answered(id, :right(tariff), _) => "controller {id} read {tariff}"
-    :answered(id, :wrong(tariff), _) => "controller {id} read {tariff}, which is WRONG"
-    :answered(id, :uncertain, _) => "controller {id} is UNCERTAIN: no single newest version"
+    :answered(reading) => describe_reading(reading)
     :corrupted(:max_counter(id)) => "FAULT: controller {id}'s counter is set to its maximum"
     :corrupted(:scramble(id)) => "FAULT: controller {id}'s memory is scrambled"
     :corrupted(:garble(count)) =>

@@ -15,7 +15,7 @@ fn events_of(setup: Setup, steps: [Step]) -> List<Event> {
 }
 
 fn answers(events: [Event]) -> List<Answer> {
-  events.filter_map(event => if event is :answered(_, answer, _) { answer } else { none })
+  events.filter_map(event => if event is :answered(reading) { reading.answer } else { none })
 }
 
 fn cluster(controllers: rounds.ClusterSize, seed: u64, loss: network.LossPercent = 20) -> Setup {
@@ -126,7 +126,7 @@ fn random_steps(seed: u64, controllers: rounds.ClusterSize) -> List<Step> {
 
 fn expect_trusted_reads_right(events: [Event]) {
   for event in events {
-    if event is :answered(_, answer, true) { expect answer is :right(_) }
+    if event is :answered(reading) and reading.was_trusted { expect reading.answer is :right(_) }
   }
 }
 
@@ -140,7 +140,7 @@ test "trusted reads are right, and traffic restores trust, whatever came before"
 
   events = events_of(cluster(controllers, seed), steps)
   expect_trusted_reads_right(events)
-  expect events.any(event => event is :answered(_, _, true))
+  expect events.any(event => event is :answered(reading) and reading.was_trusted)
   expect events.last() == :ended(none)
 }
 
@@ -156,14 +156,16 @@ test "with no loss, two writes on a quiet network recover from total corruption"
   steps.push(:start_read(1))
 
   events = events_of(cluster(controllers, seed, loss: 0), steps)
-  expect events.last_items(2) == [:answered(1, :right(30), true), :ended(none)]
+  expect events.last_items(2) is [:answered(reading), :ended(none)]
+    and reading.answer == :right(30)
+    and reading.was_trusted
 }
 
 test "with no corruption, unplugging controllers never spoils a read" (seed: u64) {
   controllers = each(3, 4, 5)
   steps = random_steps(seed, controllers).filter(step => step is not :corrupt(_))
   for event in events_of(cluster(controllers, seed, loss: 40), steps) {
-    if event is :answered(_, answer, was_trusted) { expect answer is :right(_) and was_trusted }
+    if event is :answered(reading) { expect reading.answer is :right(_) and reading.was_trusted }
   }
 }
 

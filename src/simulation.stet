@@ -1,7 +1,7 @@
 // Runs a cluster of controllers on the simulated network, one tick at a time, and judges its reads.
 import random
 import ./controller { Controller, writer_id }
-import ./events { Answer, Fault, Journal }
+import ./events { Answer, Fault, Journal, Reading }
 import ./history { History }
 import ./network { Conditions, Envelope, Network }
 import ./noise { Noise }
@@ -185,18 +185,17 @@ fn Simulation.note_issued(edit self, before: Version) {
 
 fn Simulation.finish_call(edit self, id: Size, outcome: Outcome) {
   call = @nodes[id].call.take() else return @note(:strayed(id))
-  was_trusted = @trust.covers(call.began_at)
-  match outcome {
+  answer: Answer = match outcome {
     :written(entry) => {
       @history.finish_write()
-      @note(:wrote(entry))
+      return @note(:wrote(entry))
     }
-    :tariff(tariff) => {
-      answer = @judge(call, tariff)
-      @note(:answered(id, answer, was_trusted))
-    }
-    :uncertain => @note(:answered(id, :uncertain, was_trusted))
+    :tariff(tariff) => @judge(call, tariff)
+    :uncertain => :uncertain
   }
+
+  was_trusted = @trust.covers(call.began_at)
+  @note(:answered(Reading { reader: id, began_at: call.began_at, answer, was_trusted }))
 }
 
 fn Simulation.judge(edit self, call: Call, tariff: Tariff) -> Answer {
