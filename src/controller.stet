@@ -70,6 +70,9 @@ pub fn Controller.entries(self) -> List<Entry> {
 pub fn Controller.receive(edit self, sender: Size, message: Message) -> Action {
   require sender < @round().replies.size
 
+  // Whatever its memory and the message hold, it doesn't crash, and so no counter overflows.
+  claim never panics
+
   // A controller reports what it really holds, and only gives that up for a version that beats it.
   claim if message is :request(tag, _) { result == :answer(:reply(Reply { tag, held: @held })) }
   claim @held == old @held or @held.version.beats((old @held).version)
