@@ -1,5 +1,5 @@
 #!/bin/sh
-# Runs the built program, $PROGRAM, in an empty folder.
+# Runs the built program, $PROGRAM, in an empty folder. It exits with 1 if a trusted read fails.
 set -eu
 
 expect_text() {
@@ -10,3 +10,18 @@ expect_text() {
 echo 'traffic 5000' | "$PROGRAM" play - -q -n 15 > out
 expect_text out 'Writes: 5000, with 312 new labels'
 expect_text out ' right, 0 uncertain, 0 wrong'
+
+# Every size of cluster recovers when everything is corrupted at once, on a bad network.
+for size in 2 3 4 5 9 15; do
+  for seed in $(seq 1 50); do
+    "$PROGRAM" storm -q -n "$size" --seed "$seed" --loss 30 --after 30 \
+      --scramble "$size" --max-counters "$size" --garble 1000 > out
+    expect_text out 'trustworthy again'
+  done
+done
+
+# The slowest network that the options allow still works, and so does the lossiest.
+"$PROGRAM" storm -q -n 15 --delay 1000 > out
+expect_text out 'trustworthy again'
+echo 'write 25' | "$PROGRAM" play - -q -n 15 --loss 99 > out
+expect_text out 'Writes: 1,'
