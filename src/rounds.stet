@@ -36,6 +36,12 @@ pub fn Round.restart(edit self) {
 
 pub fn Round.answers(self) -> List<Entry> {
   claim result.size <= max_controllers
+  claim result.size == @replies.count(reply => reply is not none)
+  claim every reply in @replies {
+    if reply is some(held) { result.has(held) }
+  }
+
+  claim every held in result { @replies.has(some(held)) }
 
   @replies.filter_map(reply => reply)
 }

@@ -24,11 +24,22 @@ pub fn Writer.request(self) -> Request? {
 pub fn Writer.receive(edit self, sender: Size, reply: Reply) -> Progress {
   require sender < @round.replies.size
 
+  // Collecting ends as soon as there's a quorum, and what's stored then beats all that it reported.
+  spec heard = (old @round).with_reply(sender, reply)
+  claim if old @phase is :collecting(_) {
+    (result == :new_round) == (reply.tag == heard.tag and heard.has_quorum())
+  }
+
+  claim if result == :new_round {
+    @phase is :storing(entry)
+      and every answer in heard.answers() { entry.version.beats(answer.version) }
+  }
+
   // A write is done only when a majority has reported holding that very entry.
   claim if result is :finished(_) {
     old @phase is :storing(entry)
-      and @round.has_quorum()
-      and every answer in @round.answers() { answer == entry }
+      and heard.has_quorum()
+      and every answer in heard.answers() { answer == entry }
   }
 
   // Even a late reply may show a rival, on a controller that's always too slow for the quorum.
