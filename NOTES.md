@@ -8,6 +8,12 @@
   tariff may be the scrambled one, so it never republishes it unasked.
 - **How large are the fixed sizes?** The spec gives none. A counter has 4 bits, a label has 33
   numbers of 16 bits, and the writer's record has 32 labels.
+- **How long may a controller be away?** A bounded record can't cover it forever. After 32 new labels
+  (512 writes, with no faults) the writer has forgotten its label, and a read that includes it is
+  uncertain until a write beats it. After about a million writes the ids wrap around, and for up to
+  512 writes its old label passes for the newest, so a read can be wrong. Corruption can bring both
+  on sooner. The simulator withdraws its trust as soon as a new version doesn't beat one that's still
+  held. Is that enough, or should a controller that has been away for long be reset before it rejoins?
 
 ## Rules that must always hold
 1. A new label beats every label in the writer's record of rivals.
@@ -19,3 +25,16 @@
 6. While the simulator calls reads trustworthy, each one returns a tariff, and never one that's
    older than a write or a read that had finished when it began.
 7. After corruption, further writes make reads trustworthy again, once every controller is in reach.
+
+## Other rules
+- There are 2 to 15 controllers, so that the record has room for two labels from each.
+- Controllers start with tariff 0 as version L1.0. A tariff is a whole number of 32 bits.
+- A request is sent again after each longest round trip, until a majority answers.
+- An operation that can't reach a majority stays open, and the script goes on. Until it ends, that
+  controller takes no other, and if it's the writer, `traffic` stops.
+- A read is also uncertain if its write-back meets a version that's neither the chosen one nor newer.
+- Two tariffs under the newest version make a read uncertain.
+- A scrambled controller forgets the operation that it was asked for, and may carry out one that
+  nobody asked for. Its role and the cluster's size aren't scrambled, and nor is a message's address.
+- Any fault ends trust, even a harmless one, except a `garble` that finds no messages.
+- `traffic` makes each tariff one more than the last one written.
