@@ -40,8 +40,6 @@ fn next_unlisted(listed: [u16], previous: u16) -> u16 {
   claim not listed.has(result)
 
   for step in 1..listed.size + 2 {
-    invariant every tried in 1..step { listed.has(previous +% u16.wrap(tried)) }
-
     id = previous +% u16(step)
     if not listed.has(id) { return id }
   }

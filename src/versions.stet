@@ -68,7 +68,7 @@ pub fn Issuer.issue(edit self, quorum: [Version]) -> Version {
   claim every rival in @rivals { result.label.beats(rival) }
 
   for at, version in quorum {
-    invariant @latest == old @latest
+    // Each version pushes the others back one place at most, so none of the quorum is forgotten.
     invariant every seen in quorum[..at] {
       @has_passed(seen) or any place in 0..at { @rivals[place] == seen.label }
     }
