@@ -2,7 +2,6 @@
 //
 // This is the bounded labeling scheme of Alon, Attiya, Dolev, Dubois, Potop-Butucaru and Tixeuil.
 // Every bit pattern is a valid label, so there's nothing here that corruption could invalidate.
-import arrays
 
 // The number of labels that one label can list.
 pub const capacity = 32
@@ -28,8 +27,11 @@ pub fn beating(rivals: [Label; capacity], previous_id: u16) -> Label {
   claim terminates
   claim every rival in rivals { result.beats(rival) }
 
+  var beaten: [u16; capacity] = [0; capacity]
+  for at, rival in rivals { beaten[at] = rival.id }
+
   listed = rivals.flat_map(rival => rival.beaten)
-  Label { id: next_unlisted(listed, previous_id), beaten: arrays.map(rivals, rival => rival.id) }
+  Label { id: next_unlisted(listed, previous_id), beaten }
 }
 
 // Counts on from `previous`, wrapping around, to the first id that isn't listed.

@@ -2,7 +2,6 @@
 //
 // Random bits alone would be a weak attack, since such a label almost never beats another. So most
 // garbage is a near miss of a real version, and may beat it, tie with it or form a cycle with it.
-import arrays
 import random
 import ./controller { Controller, Message, Role }
 import ./labels { Label, capacity }
@@ -27,7 +26,11 @@ fn Noise.label(edit self) -> Label {
   real = @real.label
   match @rng.below(4) {
     0 => real
-    1 => Label { id: @bits(), beaten: arrays.map(real.beaten, _ => @bits()) }
+    1 => {
+      var garbage = Label { ..real, id: @bits() }
+      for edit listed in garbage.beaten { listed = @bits() }
+      garbage
+    }
     else => {
       var beaten = [real.id; capacity]
       if @one_in(2) { beaten.fill(@nearby(real.id)) }
@@ -47,6 +50,12 @@ fn Noise.version(edit self) -> Version {
 
 fn Noise.entry(edit self) -> Entry { Entry { version: @version(), tariff: @tariff() } }
 
+fn Noise.issuer(edit self) -> Issuer {
+  var issuer = Issuer { latest: @version() }
+  for edit rival in issuer.rivals { rival = @label() }
+  issuer
+}
+
 // Replaces all of a controller's memory. Only its role and the cluster's size are left, since those
 // are part of its firmware.
 pub fn Noise.controller(edit self, real: Controller) -> Controller {
@@ -63,7 +72,7 @@ pub fn Noise.controller(edit self, real: Controller) -> Controller {
         1 => :collecting(@tariff())
         else => :storing(@entry())
       },
-      issuer: Issuer { latest: @version(), rivals: arrays.map([0; capacity], _ => @label()) },
+      issuer: @issuer(),
     })
     :reader(_) => :reader(Reader {
       round,
