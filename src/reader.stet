@@ -7,6 +7,8 @@ pub type Phase = idle | collecting | confirming(Entry)
 pub data Reader { round: Round, phase: Phase = :idle }
 
 pub fn Reader.start(edit self) {
+  claim @phase == :collecting and @round.is_fresh_after(old @round)
+
   @phase = :collecting
   @round.restart()
 }
@@ -44,6 +46,13 @@ pub fn Reader.receive(edit self, sender: Size, reply: Reply) -> Progress {
       and every answer in heard.answers() {
         answer == chosen or answer.version.beats(chosen.version)
       }
+  }
+
+  // A new round keeps nothing of the old one. Otherwise, this reply is all that's added.
+  claim if result == :new_round {
+    @round.is_fresh_after(old @round)
+  } else {
+    identical(@round, heard)
   }
 
   quorum = @round.add(sender, reply) else return :waiting

@@ -45,3 +45,22 @@ test "a late reply to the query doesn't confirm the write-back" {
   expect reader.hear(1, chosen) == :new_round
   for sender in 0..3 { expect reader.receive(sender, late) == :waiting }
 }
+
+test "the replies to one read, and its tags, don't count in the next" {
+  held = entry(1, [0], 3, 10)
+  var reader = reading(held)
+  query_tag = reader.round.tag
+  expect reader.hear(1, held) == :new_round
+  write_back_tag = reader.round.tag
+  expect reader.hear(0, held) == :waiting
+  expect reader.hear(1, held) == :finished(:tariff(10))
+
+  reader.start()
+  for tag in [query_tag, write_back_tag] {
+    for sender in 0..3 {
+      expect reader.receive(sender, Reply { tag, held }) == :waiting
+    }
+  }
+
+  expect reader.hear(2, held) == :waiting
+}

@@ -22,11 +22,22 @@ pub type Outcome = written(Entry) | tariff(Tariff) | uncertain
 pub type Progress = waiting | new_round | finished(Outcome)
 
 pub fn Round.new(controllers: ClusterSize) -> Round {
+  claim result.replies.size == controllers
+
   Round { tag: 0, replies: List.filled(controllers, none) }
+}
+
+// Whether this round starts afresh after that one. It has the next tag, so that late replies don't
+// count, and an empty place for each of the same controllers.
+pub spec fn Round.is_fresh_after(self, before: Round) -> Bool {
+  @tag == before.tag +% 1
+    and @replies.size == before.replies.size
+    and every reply in @replies { reply is none }
 }
 
 // The tag wraps around, long after any reply that had the same one has arrived or been lost.
 pub fn Round.restart(edit self) {
+  claim @is_fresh_after(old self)
   claim @tag != old @tag
   claim @replies.size == (old @replies).size and every reply in @replies { reply is none }
 

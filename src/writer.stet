@@ -9,6 +9,9 @@ pub type Phase = idle | collecting(Tariff) | storing(Entry)
 pub data Writer { round: Round, phase: Phase = :idle, issuer: Issuer = Issuer {} }
 
 pub fn Writer.start(edit self, tariff: Tariff) {
+  claim @phase == :collecting(tariff) and @round.is_fresh_after(old @round)
+  claim @issuer == old @issuer
+
   @phase = :collecting(tariff)
   @round.restart()
 }
@@ -40,6 +43,13 @@ pub fn Writer.receive(edit self, sender: Size, reply: Reply) -> Progress {
     old @phase is :storing(entry)
       and heard.has_quorum()
       and every answer in heard.answers() { answer == entry }
+  }
+
+  // A new round keeps nothing of the old one. Otherwise, this reply is all that's added.
+  claim if result == :new_round {
+    @round.is_fresh_after(old @round)
+  } else {
+    identical(@round, heard)
   }
 
   // Even a late reply may show a rival, on a controller that's always too slow for the quorum.

@@ -55,3 +55,31 @@ test "a rival in a late reply is beaten by the next write" {
   for sender in [0, 1] { _ = writer.hear(sender, factory_entry) }
   expect writer.offer().version.beats(rival.version)
 }
+
+test "the replies to one round, and its tag, don't count in the next" {
+  rival = entry(7, [1, 2], 0, 99)
+  var writer = writing(25), old_tags = List<u16>()
+
+  // These rounds collect, store and meet a rival, and store again.
+  for round in 0..3 {
+    held = match round {
+      0 => factory_entry
+      1 => rival
+      else => writer.offer()
+    }
+
+    for tag in old_tags {
+      for sender in 0..3 {
+        expect writer.receive(sender, Reply { tag, held }) == :waiting
+      }
+    }
+
+    old_tags.push(writer.round.tag)
+    expect writer.hear(0, held) == :waiting
+    expect writer.hear(1, held) == if round < 2 { :new_round } else { :finished(:written(held)) }
+  }
+
+  writer.start(30)
+  expect not old_tags.has(writer.round.tag)
+  expect writer.hear(2, factory_entry) == :waiting
+}
