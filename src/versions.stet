@@ -30,6 +30,13 @@ spec fn has_slipped_at_most_one(before: [Label; capacity], after: [Label; capaci
   }
 }
 
+// Whether the labels that were among the `newest` in the record are all still in it.
+pub spec fn Issuer.still_records(self, before: Issuer, newest: Int) -> Bool {
+  every at, rival in before.rivals {
+    if at < newest { @rivals.has(rival) }
+  }
+}
+
 // Moves a label to the front of the record. If it's new there, the last one is forgotten.
 fn remember(edit rivals: [Label; capacity], label: Label) {
   claim never panics
@@ -42,7 +49,7 @@ fn remember(edit rivals: [Label; capacity], label: Label) {
 }
 
 // Whether the writer has already counted up to this version, under its current label.
-fn Issuer.has_passed(self, version: Version) -> Bool {
+pub fn Issuer.has_passed(self, version: Version) -> Bool {
   version.label == @latest.label and version.counter <= @latest.counter
 }
 
@@ -67,10 +74,19 @@ pub fn Issuer.issue(edit self, quorum: [Version]) -> Version {
   claim every version in quorum { result.beats(version) }
   claim every rival in @rivals { result.label.beats(rival) }
 
+  // It can't get there by forgetting rivals, beyond the oldest, which have to make room.
+  claim @still_records(old self, capacity - quorum.size - 1)
+
+  spec before = @rivals
   for at, version in quorum {
     // Each version pushes the others back one place at most, so none of the quorum is forgotten.
     invariant every seen in quorum[..at] {
       @has_passed(seen) or any place in 0..at { @rivals[place] == seen.label }
+    }
+
+    // The same goes for the labels that were there already.
+    invariant every was in 0..capacity - at {
+      any place in 0..=was + at { @rivals[place] == before[was] }
     }
 
     @observe(version)

@@ -1,12 +1,22 @@
 // The single writer. It collects versions from a quorum, makes one that beats them all, and stores
 // it. If a controller turns that down for a rival, the writer beats the rival too, and stores
 // again.
+import ./labels
 import ./register { Entry, Tariff }
 import ./rounds { Progress, Reply, Request, Round }
 import ./versions { Issuer }
 
 pub type Phase = idle | collecting(Tariff) | storing(Entry)
 pub data Writer { round: Round, phase: Phase = :idle, issuer: Issuer = Issuer {} }
+
+// The tariff that the writer is working on.
+pub spec fn Phase.tariff(self) -> Tariff? {
+  match self {
+    :idle => none
+    :collecting(tariff) => tariff
+    :storing(entry) => entry.tariff
+  }
+}
 
 pub fn Writer.start(edit self, tariff: Tariff) {
   claim @phase == :collecting(tariff) and @round.is_fresh_after(old @round)
@@ -27,22 +37,42 @@ pub fn Writer.request(self) -> Request? {
 pub fn Writer.receive(edit self, sender: Size, reply: Reply) -> Progress {
   require sender < @round.replies.size
 
-  // Collecting ends as soon as there's a quorum, and what's stored then beats all that it reported.
+  // It moves on as soon as its round has a quorum, and until then it keeps to what it was doing.
   spec heard = (old @round).with_reply(sender, reply)
-  claim if old @phase is :collecting(_) {
-    (result == :new_round) == (reply.tag == heard.tag and heard.has_quorum())
-  }
+  claim (result != :waiting)
+    == (old @phase != :idle and reply.tag == heard.tag and heard.has_quorum())
+  claim if result == :waiting { @phase == old @phase }
 
+  // It stores the tariff that it was asked for, under a version that beats all that the quorum
+  // reported, its own last one and its whole record. Only that changes its last version.
   claim if result == :new_round {
     @phase is :storing(entry)
-      and every answer in heard.answers() { entry.version.beats(answer.version) }
+      and (old @phase).tariff() == entry.tariff
+      and entry.version == @issuer.latest
+      and entry.version.beats(old @issuer.latest)
+      and (every answer in heard.answers() { entry.version.beats(answer.version) })
+      and every rival in @issuer.rivals { entry.version.label.beats(rival) }
+  } else {
+    @issuer.latest == old @issuer.latest
   }
 
-  // A write is done only when a majority has reported holding that very entry.
-  claim if result is :finished(_) {
+  // Any reply's rival is recorded. The record only loses its oldest labels, to make room for that
+  // one, and at a new round for the quorum's and a label that's retired.
+  claim (old @issuer).has_passed(reply.held.version) or @issuer.rivals.has(reply.held.version.label)
+  spec room = if result == :new_round { heard.answers().size + 2 } else { 1 }
+  claim @issuer.still_records(old @issuer, labels.capacity - room)
+
+  // A write is done only when a majority has reported holding that very entry, and then it is.
+  claim if result is :finished(outcome) {
     old @phase is :storing(entry)
+      and outcome == :written(entry)
+      and @phase == :idle
       and heard.has_quorum()
       and every answer in heard.answers() { answer == entry }
+  }
+
+  claim if old @phase is :storing(entry) and result == :new_round {
+    any answer in heard.answers() { answer != entry }
   }
 
   // A new round keeps nothing of the old one. Otherwise, this reply is all that's added.

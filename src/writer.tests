@@ -83,3 +83,15 @@ test "the replies to one round, and its tag, don't count in the next" {
   expect not old_tags.has(writer.round.tag)
   expect writer.hear(2, factory_entry) == :waiting
 }
+
+test "a write beats the writer's last version and its record, though no reply shows either" {
+  last = entry(40, [39], each(0, 15), 10).version
+  rival = entry(7, [40, 41], 0, 99).version
+  var writer = writing(25)
+  writer.issuer.latest = last
+  writer.issuer.observe(rival)
+  for sender in [0, 1] { _ = writer.hear(sender, factory_entry) }
+
+  offered = writer.offer()
+  expect offered.tariff == 25 and offered.version.beats(last) and offered.version.beats(rival)
+}
