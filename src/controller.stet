@@ -2,7 +2,7 @@
 // handed a message, and says what to send.
 import ./reader { Reader }
 import ./register { Entry, Tariff }
-import ./rounds { ClusterSize, Outcome, Reply, Request, Round }
+import ./rounds { ClusterSize, Outcome, Progress, Reply, Request, Round }
 import ./writer { Writer }
 
 // Controllers are numbered from 0. This one writes, and the others read.
@@ -15,6 +15,9 @@ pub type Message = request(tag: u16, Request) | reply(Reply)
 pub type Action = nothing | answer(Message) | broadcast | finished(Outcome)
 
 pub fn Controller.new(id: Size, controllers: ClusterSize) -> Controller {
+  claim result.round().replies.size == controllers
+  claim (result.role is :writer(_)) == (id == writer_id)
+
   round = Round(controllers)
   role: Role = if id == writer_id { :writer(Writer { round }) } else { :reader(Reader { round }) }
   Controller { held: register.factory_entry, role }
@@ -22,12 +25,17 @@ pub fn Controller.new(id: Size, controllers: ClusterSize) -> Controller {
 
 pub fn Controller.start_write(edit self, tariff: Tariff) {
   require @role is :writer(_)
+  claim @role is :writer(started) and started.phase == :collecting(tariff)
+  claim old @role is :writer(before) and @role is :writer(after) and after.issuer == before.issuer
+  claim @round().is_fresh_after((old self).round()) and @held == old @held
 
   if edit @role is :writer(role) { role.start(tariff) }
 }
 
 pub fn Controller.start_read(edit self) {
   require @role is :reader(_)
+  claim @role is :reader(started) and started.phase == :collecting
+  claim @round().is_fresh_after((old self).round()) and @held == old @held
 
   if edit @role is :reader(role) { role.start() }
 }
@@ -39,10 +47,34 @@ pub fn Controller.round(self) -> read Round {
   }
 }
 
+pub spec fn Role.is_idle(self) -> Bool {
+  match self {
+    :writer(role) => role.phase == :idle
+    :reader(role) => role.phase == :idle
+  }
+}
+
+// The entry that a writer is storing, or that a reader is writing back.
+pub spec fn Role.offer(self) -> Entry? {
+  match self {
+    :writer(role) => if role.phase is :storing(entry) { entry } else { none }
+    :reader(role) => if role.phase is :confirming(entry) { entry } else { none }
+  }
+}
+
 // The request of the round that's under way, if any. It goes to every controller, this one too, on
 // a `:broadcast` and again whenever replies are overdue. Even those that have answered get it
 // again, since a corrupted round that seemed to have every answer would otherwise wait forever.
 pub fn Controller.request(self) -> Message? {
+  // It asks the others to store the very entry that it's waiting to hear of, under the round's tag.
+  claim if @role.is_idle() {
+    result is none
+  } else if @role.offer() is some(entry) {
+    result == :request(@round().tag, :store(entry))
+  } else {
+    result == :request(@round().tag, :query)
+  }
+
   request = match @role {
     :writer(role) => role.request()
     :reader(role) => role.request()
@@ -67,6 +99,22 @@ pub fn Controller.entries(self) -> List<Entry> {
   entries
 }
 
+// What a writer or a reader makes of a reply, and the state that it's left in.
+spec fn Role.after_reply(self, sender: Size, reply: Reply) -> (Progress, Role) {
+  match self {
+    :writer(before) => {
+      var role = copy before
+      progress = role.receive(sender, reply)
+      (progress, :writer(role))
+    }
+    :reader(before) => {
+      var role = copy before
+      progress = role.receive(sender, reply)
+      (progress, :reader(role))
+    }
+  }
+}
+
 pub fn Controller.receive(edit self, sender: Size, message: Message) -> Action {
   require sender < @round().replies.size
 
@@ -76,6 +124,26 @@ pub fn Controller.receive(edit self, sender: Size, message: Message) -> Action {
   // A controller reports what it really holds, and only gives that up for a version that beats it.
   claim if message is :request(tag, _) { result == :answer(:reply(Reply { tag, held: @held })) }
   claim @held == old @held or @held.version.beats((old @held).version)
+
+  // It takes each newer version that it's asked to store, and nothing else.
+  claim if message is :request(_, :store(offered)) and offered.version.beats((old @held).version) {
+    @held == offered
+  } else {
+    @held == old @held
+  }
+
+  // Only a reply affects its own operation. That goes to its writer or reader just as it came, and
+  // what they decide is passed on unchanged.
+  claim if message is :reply(reply) {
+    (progress, role) = (old @role).after_reply(sender, reply)
+    @role == role and match progress {
+      :waiting => result == :nothing
+      :new_round => result == :broadcast
+      :finished(outcome) => result == :finished(outcome)
+    }
+  } else {
+    @role == old @role
+  }
 
   match message {
     :request(tag, request) => {

@@ -39,3 +39,10 @@ test "a corrupted round that seems to have every answer still ends" {
   nodes[0].role = :writer(Writer { round, phase: :collecting(25) })
   expect finish(edit nodes, 0, [0, 1]) is :written(stored) and stored.tariff == 25
 }
+
+test "a controller passes on its reader's uncertainty" {
+  var nodes = List.filled_by(3, id => Controller(id, 3))
+  nodes[1].held = entry(9, [8], 1, 30)
+  nodes[2].start_read()
+  expect finish(edit nodes, 2, [2, 1]) == :uncertain
+}
