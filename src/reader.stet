@@ -48,6 +48,19 @@ pub fn Reader.receive(edit self, sender: Size, reply: Reply) -> Progress {
       }
   }
 
+  // And then it is returned. The only other way for a write-back to end is to meet a rival.
+  claim if old @phase is :confirming(chosen) {
+    if reply.tag != heard.tag or not heard.has_quorum() {
+      result == :waiting and @phase == old @phase
+    } else if heard.answers().all(held => held == chosen or held.version.beats(chosen.version)) {
+      result == :finished(:tariff(chosen.tariff)) and @phase == :idle
+    } else {
+      result == :finished(:uncertain) and @phase == :idle
+    }
+  }
+
+  claim if old @phase == :idle { result == :waiting and @phase == :idle }
+
   // A new round keeps nothing of the old one. Otherwise, this reply is all that's added.
   claim if result == :new_round {
     @round.is_fresh_after(old @round)

@@ -60,6 +60,12 @@ pub fn Round.answers(self) -> List<Entry> {
 // Whether more than half of the controllers have answered.
 pub spec fn Round.has_quorum(self) -> Bool { 2 * @answers().size > @replies.size }
 
+// Some controller has answered in both of any two quorums.
+pub proof fn quorums_overlap(a: Round, b: Round) {
+  require a.replies.size == b.replies.size, a.has_quorum(), b.has_quorum()
+  claim any id in 0..a.replies.size { a.replies[id] is not none and b.replies[id] is not none }
+}
+
 // A reply fills its sender's place, unless it answers another round.
 pub fn Round.with_reply(self, sender: Size, reply: Reply) -> Round {
   require sender < @replies.size
