@@ -18,9 +18,12 @@ pub type Doubt =
 // one has beaten. So among themselves, they're in the order that they were made.
 pub type Trust {
   pub readonly since: Int? = 0,
-  sound: List<Entry> = [register.factory_entry],
-  drained_at: Int = 0,
+  pub readonly sound: List<Entry> = [register.factory_entry],
+  pub readonly drained_at: Int = 0,
 }
+  claim every later, entry in @sound {
+    every earlier in 0..later { entry.version.beats(@sound[earlier].version) }
+  }
 
 pub fn Trust.new() -> Trust { Trust {} }
 
@@ -29,12 +32,24 @@ pub fn Trust.covers(self, began_at: Int) -> Bool { @since is some(since) and sin
 
 // `drained_at` is when all that was in the network, and every reply to it, will be gone.
 pub fn Trust.note_fault(edit self, drained_at: Int) {
+  claim @since is none and @sound.is_empty() and @drained_at == drained_at
+
   self = Trust { since: none, sound: [], drained_at }
 }
 
 pub fn Trust.note_issued(edit self, entry: Entry) {
+  claim @sound.last() == entry and @since == old @since and @drained_at == old @drained_at
+  claim every kept in @sound { kept == entry or (old @sound).has(kept) }
+
   @sound.retain(earlier => entry.version.beats(earlier.version))
   @sound.push(entry)
+}
+
+// Whether the last write is over, and more than half of the controllers hold it.
+pub spec fn Trust.is_written(self, held: [Entry], is_writing: Bool) -> Bool {
+  @sound.last() is some(latest)
+    and not is_writing
+    and 2 * held.count(entry => entry == latest) > held.size
 }
 
 // Why reads aren't trustworthy, if they aren't. Trust lasts for as long as every entry is sound. To
@@ -53,6 +68,20 @@ pub fn Trust.doubt(self, now: Int, snapshot: Snapshot) -> Doubt? {
 
 // Grants or withdraws trust, and returns the doubt if there is one.
 pub fn Trust.review(edit self, now: Int, snapshot: Snapshot) -> Doubt? {
+  claim (result is none) == (@since is not none)
+  claim (result is none)
+    == (not (old @sound).is_empty()
+      and (every seen in snapshot.sightings { (old @sound).has(seen.entry) })
+      and (old @since is not none
+        or ((old self).is_written(snapshot.held, snapshot.is_writing) and now >= @drained_at)))
+
+  // Trust is never backdated, and a review makes nothing sound, and forgets nothing that's in
+  // sight.
+  claim if @since is some(since) { since == (old @since else now) }
+  claim @drained_at == old @drained_at and @sound.last() == (old @sound).last()
+  claim every entry in @sound { (old @sound).has(entry) }
+  claim every seen in snapshot.sightings { @sound.has(seen.entry) == (old @sound).has(seen.entry) }
+
   doubt = @doubt(now, snapshot)
   @since = if doubt is none { @since else now } else { none }
 

@@ -40,3 +40,24 @@ test "trust is lost when a new version doesn't beat one that's still held" {
   expect trust.review(5, holding([unrelated, register.factory_entry])) == :leftover(:controller(1))
   expect not trust.covers(5)
 }
+
+test "a second fault makes the first one's repair a leftover, and starts the wait again" {
+  repair = entry(2, [1], 0, 25)
+  later = entry(2, [1], 1, 30)
+  var trust = Trust()
+  trust.note_fault(10)
+  trust.note_issued(repair)
+  trust.note_fault(20)
+  trust.note_issued(later)
+  expect trust.review(15, holding([later, later, repair])) == :leftover(:controller(2))
+  expect trust.review(16, holding([later, later, later])) == :late_replies
+}
+
+test "half of the controllers aren't enough for trust to come back" {
+  earlier = entry(2, [1], 0, 25)
+  last = entry(2, [1], 1, 30)
+  var trust = Trust()
+  trust.note_fault(0)
+  for issued in [earlier, last] { trust.note_issued(issued) }
+  expect trust.review(1, holding([last, last, earlier, earlier])) == :needs_write
+}
