@@ -83,7 +83,14 @@ pub fn Controller.request(self) -> Message? {
   :request(@round().tag, try request)
 }
 
+pub spec fn Message.carries(self, entry: Entry) -> Bool {
+  self is :request(_, :store(offered)) and offered == entry
+    or self is :reply(reply) and reply.held == entry
+}
+
 pub fn Message.entry(self) -> Entry? {
+  claim every entry: Entry { (result == entry) == @carries(entry) }
+
   match self {
     :request(_, :query) => none
     :request(_, :store(entry)) => entry
@@ -91,8 +98,17 @@ pub fn Message.entry(self) -> Entry? {
   }
 }
 
-// The entry that it holds, and those that its operation is working with.
+// Whether it holds this entry, or its operation is working with it. An idle controller's replies
+// don't count, since its next operation begins by dropping them.
+pub spec fn Controller.keeps(self, entry: Entry) -> Bool {
+  @held == entry
+    or @role.offer() == entry
+    or (not @role.is_idle() and @round().replies.has(some(entry)))
+}
+
 pub fn Controller.entries(self) -> List<Entry> {
+  claim every entry: Entry { result.has(entry) == @keeps(entry) }
+
   request = @request() else return [@held]
   var entries = @round().answers() + [@held]
   if request.entry() is some(offered) { entries.push(offered) }

@@ -1,3 +1,4 @@
+import ./events { Event, Journal }
 import ./labels { Label, capacity }
 import ./register { Entry, Tariff }
 import ./versions { Counter, Version }
@@ -12,4 +13,10 @@ pub fn label(id: u16, beaten: [u16]) -> Label {
 // An entry whose label lists just these ids.
 pub fn entry(id: u16, beaten: [u16], counter: Counter, tariff: Tariff) -> Entry {
   Entry { version: Version { label: label(id, beaten), counter }, tariff }
+}
+
+pub data Recorder { events: List<Event> = [] }
+
+pub Recorder is Journal {
+  fn note(edit self, _tick: Int, event: Event) { @events.push(event) }
 }

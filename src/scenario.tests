@@ -1,12 +1,7 @@
 import ./events { Answer, Event, Journal }
+import ./helpers { Recorder }
 import ./network { Conditions }
 import ./rounds
-
-type Recorder { events: List<Event> = [] }
-
-Recorder is Journal {
-  fn note(edit self, _tick: Int, event: Event) { @events.push(event) }
-}
 
 fn events_of(setup: Setup, steps: [Step]) -> List<Event> {
   var recorder = Recorder {}

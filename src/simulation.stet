@@ -5,7 +5,7 @@ import ./events { Answer, Fault, Journal, Reading }
 import ./history { History }
 import ./network { Conditions, Envelope, Network }
 import ./noise { Noise }
-import ./register { Tariff }
+import ./register { Entry, Tariff }
 import ./rounds { ClusterSize, Outcome }
 import ./writer { Writer }
 import ./trust { Sighting, Snapshot, Trust }
@@ -115,6 +115,11 @@ fn Simulation.broadcast(edit self, id: Size) {
 }
 
 pub fn Simulation.tick(edit self) {
+  // Trust comes back at the first tick that ends with everything in order, and no sooner.
+  claim if old @trust.since is none {
+    @trust.since == if @has_recovered() { some(@now) } else { none }
+  }
+
   @now += 1
   for envelope in @network.deliver(@now) { @hand_over(envelope) }
   for id in 0..@size() {
@@ -125,7 +130,31 @@ pub fn Simulation.tick(edit self) {
   if replace(edit @has_issued, false) or @trust.since is none { @review_trust() }
 }
 
+// Whether any controller or queued message has this entry.
+spec fn Simulation.has_anywhere(self, entry: Entry) -> Bool {
+  (any node in @nodes { node.controller.keeps(entry) })
+    or any envelope in @network.queue { envelope.message.carries(entry) }
+}
+
+spec fn Simulation.has_no_leftover(self) -> Bool {
+  every entry: Entry {
+    if @has_anywhere(entry) { @trust.sound.has(entry) }
+  }
+}
+
+// What has to be so before trust comes back.
+spec fn Simulation.has_recovered(self) -> Bool {
+  @has_no_leftover()
+    and @trust.sound.last() is some(latest)
+    and @nodes[writer_id].controller.role.is_idle()
+    and 2 * @nodes.count(node => node.controller.held == latest) > @nodes.size
+    and @now >= @trust.drained_at
+}
+
 fn Simulation.review_trust(edit self) {
+  claim if @trust.since is not none { @has_no_leftover() }
+  claim if old @trust.since is none { (@trust.since is not none) == @has_recovered() }
+
   was_trusted = @trust.since is not none
   match @trust.review(@now, @snapshot()) {
     some(doubt) => if was_trusted { @note(:doubted(doubt)) }
@@ -134,6 +163,10 @@ fn Simulation.review_trust(edit self) {
 }
 
 fn Simulation.snapshot(self) -> Snapshot {
+  claim every entry: Entry {
+    result.sightings.any(seen => seen.entry == entry) == @has_anywhere(entry)
+  }
+
   var sightings = List<Sighting>()
   for id, node in @nodes {
     for entry in node.controller.entries() {

@@ -1,0 +1,74 @@
+import ./controller { Message, Role }
+import ./events { Event }
+import ./helpers { Recorder, entry }
+import ./reader { Reader }
+import ./rounds { Reply, Round }
+
+with Journal = Recorder {}
+
+// Three controllers. With no loss and a delay of one tick, every operation takes four ticks.
+fn steady() -> Simulation {
+  Simulation(Setup { controllers: 3, conditions: Conditions { max_delay: 1, loss: 0 }, seed: 1 })
+}
+
+fn Simulation.wait(edit self, ticks: Size) {
+  for _ in 0..ticks { @tick() }
+}
+
+fn Simulation.doubt(self) -> trust.Doubt? { @trust.doubt(@now, @snapshot()) }
+
+// One tick before the end of the write that repairs a fault. Every controller holds its entry.
+fn nearly_recovered() -> Simulation {
+  var simulation = steady()
+  simulation.corrupt(:max_counter(0), 1)
+  simulation.start_write(25)
+  simulation.wait(3)
+  simulation
+}
+
+const leftover = entry(1, [0], 15, 0)
+
+test "with no leftover, trust comes back as the write ends" {
+  var simulation = nearly_recovered()
+  expect simulation.trust.since is none
+  simulation.tick()
+  expect simulation.trust.since == 4
+}
+
+test "a leftover in a queued message keeps reads in doubt until it's gone" {
+  message: Message = each(:request(9, :store(leftover)), :reply(Reply { tag: 9, held: leftover }))
+  var simulation = nearly_recovered()
+  simulation.network.queue.push(Envelope { sender: 1, recipient: 2, due: 20, message })
+  simulation.wait(16)
+  expect simulation.trust.since is none and simulation.doubt() == :leftover(:network)
+  simulation.tick()
+  expect simulation.trust.since == 20
+}
+
+test "a leftover in an open operation keeps reads in doubt until that ends" {
+  has_answer = Round { tag: 9, replies: [none, leftover, none] }
+  role: Role = each(
+    :reader(Reader { round: has_answer, phase: :collecting }),
+    :reader(Reader { round: Round(3), phase: :confirming(leftover) }),
+  )
+
+  var simulation = nearly_recovered()
+  simulation.unplug(2)
+  simulation.nodes[2].controller.role = role
+  simulation.wait(20)
+  expect simulation.trust.since is none and simulation.doubt() == :leftover(:controller(2))
+  simulation.plug(2)
+  simulation.wait(10)
+  expect simulation.trust.since is not none
+}
+
+test "a leftover among an idle controller's old replies does no harm" {
+  var simulation = nearly_recovered()
+  round = Round { tag: 9, replies: List.filled(3, some(leftover)) }
+  simulation.nodes[2].controller.role = :reader(Reader { round })
+  simulation.tick()
+  simulation.start_read(2)
+  simulation.wait(4)
+  expect Journal.events.last()
+    == :answered(Reading { reader: 2, began_at: 4, answer: :right(25), was_trusted: true })
+}
