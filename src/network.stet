@@ -11,7 +11,7 @@ pub data Conditions { max_delay: Delay, loss: LossPercent }
 pub data Envelope { sender: Size, recipient: Size, due: Int, message: Message }
 
 pub type Network {
-  conditions: Conditions,
+  pub readonly conditions: Conditions,
   rng: random.Rng,
   unplugged: Set<Size> = Set(),
   pub queue: List<Envelope> = [],
@@ -29,6 +29,12 @@ pub fn Network.plug(edit self, id: Size) { _ = @unplugged.swap_remove(id) }
 pub fn Network.is_plugged(self, id: Size) -> Bool { not @unplugged.has(id) }
 
 pub fn Network.send(edit self, now: Int, sender: Size, recipient: Size, message: Message) {
+  // The message is lost, or else it's queued as it is, and is due within the longest delay.
+  claim @queue == old @queue
+    or (@queue.last() is some(sent)
+      and @queue == old @queue + [Envelope { sender, recipient, due: sent.due, message }]
+      and now < sent.due <= now + @conditions.max_delay)
+
   if not @is_plugged(sender) or @rng.below(100) < @conditions.loss { return }
   due = now + @rng.between(1, @conditions.max_delay)
   @queue.push(Envelope { sender, recipient, due, message })

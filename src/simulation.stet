@@ -61,6 +61,15 @@ pub fn Simulation.plug(edit self, id: Size) {
 }
 
 pub fn Simulation.corrupt(edit self, fault: Fault, seed: u64) {
+  // Every fault that hits something ends trust, for a round trip at least.
+  claim if fault is :garble(limit) and min(limit, (old @network.queue).size) == 0 {
+    identical(@trust, old @trust)
+  } else {
+    @trust.since is none
+      and @trust.sound.is_empty()
+      and @trust.drained_at == @now + 2 * @network.conditions.max_delay
+  }
+
   var noise = Noise { rng: random.new(seed), real: @writer().issuer.latest }
   match fault {
     :max_counter(id) => {

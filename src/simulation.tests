@@ -72,3 +72,23 @@ test "a leftover among an idle controller's old replies does no harm" {
   expect Journal.events.last()
     == :answered(Reading { reader: 2, began_at: 4, answer: :right(25), was_trusted: true })
 }
+
+test "after any fault, trust waits for late replies, however soon a write ends" {
+  fault: Fault = each(:max_counter(0), :max_counter(2), :scramble(2), :garble(1))
+  conditions = Conditions { max_delay: 50, loss: 0 }
+  var simulation = Simulation(Setup { controllers: 3, conditions, seed: 1 })
+  simulation.wait(7)
+  simulation.start_write(25)
+  simulation.corrupt(fault, 1)
+
+  // From here on, every message takes the shortest time that it could.
+  for _ in 1..100 {
+    for edit envelope in simulation.network.queue { envelope.due = simulation.now + 1 }
+    if simulation.now == 30 { simulation.start_write(30) }
+    simulation.tick()
+  }
+
+  expect simulation.trust.since is none and simulation.doubt() == :late_replies
+  simulation.tick()
+  expect simulation.trust.since == 107
+}
