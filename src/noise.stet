@@ -59,6 +59,9 @@ fn Noise.issuer(edit self) -> Issuer {
 // Replaces all of a controller's memory. Only its role and the cluster's size are left, since those
 // are part of its firmware.
 pub fn Noise.controller(edit self, real: Controller) -> Controller {
+  claim (result.role is :writer(_)) == (real.role is :writer(_))
+  claim result.round().replies.size == real.round().replies.size
+
   round = Round {
     tag: @tag(real.round().tag),
     replies: real.round().replies.map(_ => if @one_in(2) { some(@entry()) } else { none }),

@@ -92,3 +92,57 @@ test "after any fault, trust waits for late replies, however soon a write ends" 
   simulation.tick()
   expect simulation.trust.since == 107
 }
+
+// A write whose three stores are in the queue.
+fn storing() -> Simulation {
+  var simulation = steady()
+  simulation.start_write(1_000_000)
+  simulation.wait(2)
+  simulation
+}
+
+test "garble replaces as many messages as it says, and nothing else" (seed: u64) {
+  limit = each(0..=4)
+  before = storing()
+  var simulation = copy before
+  simulation.corrupt(:garble(limit), seed)
+
+  queue = simulation.network.queue
+  expect Journal.events.last() == :corrupted(:garble(min(limit, 3)))
+  expect queue.count(envelope => not before.network.queue.has(envelope)) == min(limit, 3)
+  expect queue.map(envelope => (envelope.sender, envelope.recipient, envelope.due)).sorted()
+    == [(0, 0, 3), (0, 1, 3), (0, 2, 3)]
+  expect simulation.nodes == before.nodes
+  expect (simulation.trust.since is none) == (limit > 0)
+}
+
+test "max-counter fills one controller's counters, and changes nothing else" {
+  id = each(0..3)
+  var simulation = storing()
+  var expected = copy simulation.nodes
+  expected[id].controller.held.version.counter = 15
+  if edit expected[id].controller.role is :writer(role) { role.issuer.latest.counter = 15 }
+
+  simulation.corrupt(:max_counter(id), 1)
+  expect simulation.nodes == expected
+  expect simulation.network.queue == storing().network.queue
+}
+
+test "scramble replaces one controller's memory, and it forgets what it was asked" (seed: u64) {
+  id = each(0, 1)
+  var before = storing()
+  before.tick()
+  before.start_read(1)
+  var simulation = copy before
+  simulation.corrupt(:scramble(id), seed)
+
+  victim = simulation.nodes[id]
+  expect victim.call is none
+  expect victim.controller.held != before.nodes[id].controller.held
+  expect (simulation.writer().issuer.rivals != before.writer().issuer.rivals) == (id == writer_id)
+  for other in 0..3 {
+    expect other == id or simulation.nodes[other] == before.nodes[other]
+  }
+
+  expect simulation.network.queue == before.network.queue
+}
