@@ -1,4 +1,4 @@
-import ./events { Event, Journal }
+import ./events { Answer, Event, Journal }
 import ./labels { Label, capacity }
 import ./register { Entry, Tariff }
 import ./versions { Counter, Version }
@@ -19,4 +19,8 @@ pub data Recorder { events: List<Event> = [] }
 
 pub Recorder is Journal {
   fn note(edit self, _tick: Int, event: Event) { @events.push(event) }
+}
+
+pub fn answers(events: [Event]) -> List<Answer> {
+  events.filter_map(event => if event is :answered(reading) { reading.answer } else { none })
 }

@@ -3,7 +3,7 @@ import ./register { Tariff }
 
 // `writes` has the factory's tariff, and then that of each write that has begun. `floor` is the
 // position there of the newest one that's known to have taken effect.
-pub type History { writes: List<Tariff>, pub readonly floor: Size = 0 }
+pub type History { pub readonly writes: List<Tariff>, pub readonly floor: Size = 0 }
   claim @floor < @writes.size
 
 pub fn History.new(factory: Tariff) -> History { History { writes: [factory] } }
@@ -18,6 +18,12 @@ pub fn History.finish_write(edit self) { @floor = @writes.size - 1 }
 // once, the earliest that fits is the one that rules out the fewest later reads.
 pub fn History.source(self, tariff: Tariff, floor_at_start: Size) -> Size? {
   require floor_at_start <= @writes.size
+  claim (result is not none) == @writes[floor_at_start..].has(tariff)
+  claim if result is some(write) {
+    floor_at_start <= write < @writes.size
+      and @writes[write] == tariff
+      and every earlier in floor_at_start..write { @writes[earlier] != tariff }
+  }
 
   floor_at_start + try @writes[floor_at_start..].find(tariff)
 }

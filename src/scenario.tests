@@ -1,5 +1,5 @@
 import ./events { Answer, Event, Journal }
-import ./helpers { Recorder }
+import ./helpers { Recorder, answers }
 import ./network { Conditions }
 import ./rounds
 
@@ -7,10 +7,6 @@ fn events_of(setup: Setup, steps: [Step]) -> List<Event> {
   var recorder = Recorder {}
   with Journal = edit recorder { play(setup, steps) }
   recorder.events
-}
-
-fn answers(events: [Event]) -> List<Answer> {
-  events.filter_map(event => if event is :answered(reading) { reading.answer } else { none })
 }
 
 fn cluster(controllers: rounds.ClusterSize, seed: u64, loss: network.LossPercent = 20) -> Setup {

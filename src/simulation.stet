@@ -113,6 +113,8 @@ pub fn Simulation.start_read(edit self, id: Size) {
 }
 
 fn Simulation.begin_call(edit self, id: Size) {
+  claim @nodes[id].call == Call { began_at: @now, floor: @history.floor }
+
   @nodes[id].call = Call { began_at: @now, floor: @history.floor }
   @broadcast(id)
 }
@@ -241,6 +243,16 @@ fn Simulation.finish_call(edit self, id: Size, outcome: Outcome) {
 }
 
 fn Simulation.judge(edit self, call: Call, tariff: Tariff) -> Answer {
+  // A read is right exactly if its tariff was written, and wasn't out of date when it began.
+  claim result
+    == if @history.writes[call.floor..].has(tariff) { Answer.right(tariff) } else { :wrong(tariff) }
+
+  // Later reads are then held to that write, and no read lets them off an earlier demand.
+  claim @history.writes == old @history.writes and @history.floor >= old @history.floor
+  claim if @trust.since is none or @trust.covers(call.began_at) {
+    @history.floor == max(old @history.floor, @history.source(tariff, call.floor) else 0)
+  }
+
   write = @history.source(tariff, call.floor) else return :wrong(tariff)
 
   // A read that began before trust came back may be right by luck, so it can't bind trusted ones.

@@ -1,6 +1,6 @@
 import ./controller { Message, Role }
 import ./events { Event }
-import ./helpers { Recorder, entry }
+import ./helpers { Recorder, answers, entry }
 import ./reader { Reader }
 import ./rounds { Reply, Round }
 
@@ -145,4 +145,39 @@ test "scramble replaces one controller's memory, and it forgets what it was aske
   }
 
   expect simulation.network.queue == before.network.queue
+}
+
+// The controllers' rules don't allow this without a fault, so the outcomes are made up.
+test "a read that's older than an earlier read is wrong, unless they overlap" {
+  overlaps = each(false, true)
+  var simulation = steady()
+  if each(false, true) { simulation.corrupt(:max_counter(2), 1) }
+  simulation.start_write(25)
+  simulation.start_read(1)
+  if overlaps { simulation.start_read(2) }
+  simulation.finish_call(1, :tariff(25))
+  if not overlaps { simulation.start_read(2) }
+  simulation.finish_call(2, :tariff(0))
+  expect answers(Journal.events) == [:right(25), if overlaps { :right(0) } else { :wrong(0) }]
+}
+
+test "corruption can take reads back to before an earlier read, and that's called wrong" {
+  var simulation = steady()
+  simulation.start_write(25)
+  simulation.wait(2)
+  simulation.unplug(2)
+  simulation.tick()
+
+  // Controllers 0 and 1 hold 25, but the writer never hears so.
+  simulation.network.queue.clear()
+  simulation.unplug(0)
+  simulation.plug(2)
+  simulation.start_read(1)
+  simulation.wait(4)
+  simulation.nodes[2].controller.held = leftover
+  simulation.corrupt(:max_counter(2), 1)
+  simulation.start_read(1)
+  simulation.wait(4)
+  expect simulation.is_busy(writer_id)
+  expect answers(Journal.events) == [:right(25), :wrong(0)]
 }
