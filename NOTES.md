@@ -36,5 +36,8 @@
 - Two tariffs under the newest version make a read uncertain.
 - A scrambled controller forgets the operation that it was asked for, and may carry out one that
   nobody asked for. Its role and the cluster's size aren't scrambled, and nor is a message's address.
+- Reads are judged by tariffs alone, so one whose tariff was written more than once is taken for the
+  earliest write that fits. If it began in doubt and ends in trust, it only holds later reads to the
+  first write of that tariff.
 - Any fault ends trust, even a harmless one, except a `garble` that finds no messages.
 - `traffic` makes each tariff one more than the last one written.

@@ -247,15 +247,22 @@ fn Simulation.judge(edit self, call: Call, tariff: Tariff) -> Answer {
   claim result
     == if @history.writes[call.floor..].has(tariff) { Answer.right(tariff) } else { :wrong(tariff) }
 
-  // Later reads are then held to that write, and no read lets them off an earlier demand.
-  claim @history.writes == old @history.writes and @history.floor >= old @history.floor
-  claim if @trust.since is none or @trust.covers(call.began_at) {
-    @history.floor == max(old @history.floor, @history.source(tariff, call.floor) else 0)
-  }
+  // Later reads are then held to that write, unless they're already held to a newer one.
+  claim @history.writes == old @history.writes
+  spec began_in_past_doubt = old @trust.since is some(since) and call.began_at < since
+  spec earliest = if began_in_past_doubt { 0 } else { call.floor }
+  claim @history.floor
+    == if result is :right(_) {
+      max(old @history.floor, @history.source(tariff, earliest) else 0)
+    } else {
+      old @history.floor
+    }
 
   write = @history.source(tariff, call.floor) else return :wrong(tariff)
 
-  // A read that began before trust came back may be right by luck, so it can't bind trusted ones.
-  if @trust.since is none or @trust.covers(call.began_at) { @history.mark_seen(write) }
+  // A read that began before trust came back may be right by luck, with an out-of-date write of the
+  // same tariff. So it only holds trusted ones to the first write of that tariff.
+  may_be_lucky = @trust.since is not none and not @trust.covers(call.began_at)
+  @history.mark_seen(if may_be_lucky { @history.source(tariff, 0) else write } else { write })
   :right(tariff)
 }

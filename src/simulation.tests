@@ -181,3 +181,23 @@ test "corruption can take reads back to before an earlier read, and that's calle
   expect simulation.is_busy(writer_id)
   expect answers(Journal.events) == [:right(25), :wrong(0)]
 }
+
+test "a read that began in doubt binds trusted reads too, unless it may be right by luck" {
+  // The factory's tariff was 0, so a read of 0 might be a stale one.
+  (tariff, verdict) = each((u32(30), Answer.wrong(25)), (0, :right(25)))
+  var simulation = steady()
+  simulation.start_write(10)
+  simulation.wait(4)
+  simulation.corrupt(:max_counter(0), 1)
+  simulation.start_write(25)
+  simulation.wait(3)
+  simulation.start_read(1)
+  simulation.tick()
+  expect simulation.trust.since == 8
+
+  simulation.start_write(tariff)
+  simulation.finish_call(1, :tariff(tariff))
+  simulation.start_read(2)
+  simulation.finish_call(2, :tariff(25))
+  expect answers(Journal.events) == [:right(tariff), verdict]
+}
