@@ -201,3 +201,117 @@ test "a read that began in doubt binds trusted reads too, unless it may be right
   simulation.finish_call(2, :tariff(25))
   expect answers(Journal.events) == [:right(tariff), verdict]
 }
+
+// Rules 5 and 6 once more, from the words of NOTES.md, with no help from `history` or `trust`.
+// Tariffs rise, so an older one is a smaller one, and they start above any that garbage has.
+type Auditor {
+  asked: List<Tariff> = [0],
+  newest_known: Tariff = 0,
+  is_trusted: Bool = true,
+  open_reads: Map<Size, OpenRead> = Map(),
+  trusted_reads: Int = 0,
+  events_heard: Size = 0,
+}
+
+data OpenRead { oldest_allowed: Tariff, is_trusted: Bool }
+
+fn Auditor.start(edit self, edit simulation: Simulation, id: Size) {
+  if id == writer_id {
+    tariff = u32(1_000_000 + @asked.size)
+    @asked.push(tariff)
+    simulation.start_write(tariff)
+  } else {
+    @open_reads[id] = OpenRead { oldest_allowed: @newest_known, is_trusted: @is_trusted }
+    simulation.start_read(id)
+  }
+}
+
+fn Auditor.catch_up(edit self, simulation: Simulation) {
+  for event in Journal.events[@events_heard..] { @hear(simulation, event) }
+  @events_heard = Journal.events.size
+}
+
+fn Auditor.hear(edit self, simulation: Simulation, event: Event) {
+  match event {
+    :corrupted(:garble(0)) => {}
+    :corrupted(_) | :doubted(_) => {
+      @is_trusted = false
+      for _, edit open in @open_reads { open.is_trusted = false }
+    }
+    :trusted => @is_trusted = true
+    :wrote(written) => {
+      expect written.tariff == @asked.last()
+      holders = simulation.nodes.count(node => node.controller.held == written)
+      if @is_trusted { expect 2 * holders > simulation.size() }
+      @newest_known = written.tariff
+    }
+    :answered(reading) => @check(reading)
+    else => {}
+  }
+}
+
+fn Auditor.check(edit self, reading: Reading) {
+  open = @open_reads.swap_remove(reading.reader) else panic("nobody asked for this read")
+  expect reading.was_trusted == open.is_trusted
+  if open.is_trusted {
+    expect reading.answer is :right(_)
+    @trusted_reads += 1
+  }
+
+  if reading.answer is :right(tariff) | :wrong(tariff) {
+    is_right = @asked.has(tariff) and tariff >= open.oldest_allowed
+    expect (reading.answer is :right(_)) == is_right
+    if is_right { @newest_known = max(@newest_known, tariff) }
+  }
+}
+
+// Starts operations at random, on a network where some links are as fast as can be, and the others
+// slow. Unlike evenly spread delays, that often leaves a write on just a few controllers while
+// whole reads come and go.
+fn Auditor.run(edit self, edit simulation: Simulation, edit rng: random.Rng, ticks: Size) {
+  size = simulation.size()
+  var is_fast = List.filled_by(size * size, _ => rng.below(3) > 0)
+  for _ in 0..ticks {
+    is_fast[rng.below(size * size)] = rng.below(3) > 0
+    for id in 0..size {
+      if not simulation.is_busy(id) and rng.below(3) == 0 { @start(edit simulation, id) }
+    }
+
+    for edit envelope in simulation.network.queue {
+      if is_fast[envelope.sender * size + envelope.recipient] { envelope.due = simulation.now + 1 }
+    }
+
+    simulation.tick()
+    @catch_up(simulation)
+  }
+}
+
+type SmallCluster = Int where 2 <= it <= 6
+
+test "an independent audit agrees with every verdict, and finds trusted reads right" (
+  controllers: SmallCluster,
+  seed: u64,
+) {
+  var rng = random.stream(seed, 1), auditor = Auditor {}
+  conditions = Conditions { max_delay: rng.between(1, 20), loss: rng.below(30) }
+  var simulation = Simulation(Setup { controllers, conditions, seed })
+  for _ in 0..10 {
+    auditor.run(edit simulation, edit rng, rng.below(100))
+    id = rng.below(controllers)
+    fault: Fault = match rng.below(3) {
+      0 => :max_counter(id)
+      1 => :scramble(id)
+      else => :garble(rng.below(20))
+    }
+
+    simulation.corrupt(fault, rng.next())
+    auditor.catch_up(simulation)
+  }
+
+  // Rule 7. This also shows that the audit isn't passed by never trusting anything.
+  wanted = auditor.trusted_reads + 10
+  while auditor.trusted_reads < wanted {
+    expect simulation.now < 20_000
+    auditor.run(edit simulation, edit rng, 50)
+  }
+}
