@@ -161,6 +161,13 @@ pub fn Controller.receive(edit self, sender: Size, message: Message) -> Action {
     @role == old @role
   }
 
+  // No entry comes from nowhere, except when the writer begins a round.
+  claim every entry: Entry {
+    if @keeps(entry) and not (@role is :writer(_) and result == :broadcast) {
+      (old self).keeps(entry) or message.carries(entry)
+    }
+  }
+
   match message {
     :request(tag, request) => {
       if request is :store(offered) { register.keep_newer(edit @held, offered) }

@@ -42,6 +42,9 @@ pub fn Network.send(edit self, now: Int, sender: Size, recipient: Size, message:
 
 // Removes the messages that are due, and returns those whose recipient is plugged in.
 pub fn Network.deliver(edit self, now: Int) -> List<Envelope> {
+  claim every envelope in result { (old @queue).has(envelope) }
+  claim every envelope in @queue { (old @queue).has(envelope) and envelope.due > now }
+
   arrived = @queue.filter(envelope => envelope.due <= now and @is_plugged(envelope.recipient))
   @queue.retain(envelope => envelope.due > now)
   arrived

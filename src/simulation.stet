@@ -27,8 +27,17 @@ pub type Simulation {
   trust: Trust = Trust(),
   has_issued: Bool = false,
 }
+  // There's a single writer.
+  claim every id, node in @nodes { (node.controller.role is :writer(_)) == (id == writer_id) }
+
+  // While reads are trusted, no controller or message has a leftover, even between reviews.
+  claim every pub method {
+    if (old self).is_trust_earned() { @is_trust_earned() }
+  }
 
 pub fn Simulation.new(setup: Setup) -> Simulation {
+  claim result.is_trust_earned()
+
   Simulation {
     nodes: List.filled_by(setup.controllers, id => Node {
       controller: Controller(id, setup.controllers),
@@ -120,6 +129,10 @@ fn Simulation.begin_call(edit self, id: Size) {
 }
 
 fn Simulation.broadcast(edit self, id: Size) {
+  claim every entry: Entry {
+    if @has_anywhere(entry) { (old self).has_anywhere(entry) }
+  }
+
   request = @nodes[id].controller.request() else return
   for recipient in 0..@size() { @network.send(@now, id, recipient, request) }
   @nodes[id].sent_at = @now
@@ -132,8 +145,16 @@ pub fn Simulation.tick(edit self) {
   }
 
   @now += 1
-  for envelope in @network.deliver(@now) { @hand_over(envelope) }
+  arrived = @network.deliver(@now)
+  for envelope in arrived {
+    invariant @only_copies(old self)
+
+    @hand_over(envelope)
+  }
+
   for id in 0..@size() {
+    invariant @only_copies(old self)
+
     if @now - @nodes[id].sent_at >= @round_trip() { @broadcast(id) }
   }
 
@@ -150,6 +171,18 @@ spec fn Simulation.has_anywhere(self, entry: Entry) -> Bool {
 spec fn Simulation.has_no_leftover(self) -> Bool {
   every entry: Entry {
     if @has_anywhere(entry) { @trust.sound.has(entry) }
+  }
+}
+
+spec fn Simulation.is_trust_earned(self) -> Bool { @trust.since is none or @has_no_leftover() }
+
+// Unless the writer has made a version since then, trust is as it was, and each entry is a copy of
+// one that was there.
+spec fn Simulation.only_copies(self, before: Simulation) -> Bool {
+  if not @has_issued {
+    identical(@trust, before.trust) and every entry: Entry {
+      if @has_anywhere(entry) { before.has_anywhere(entry) }
+    }
   }
 }
 
@@ -207,6 +240,14 @@ fn Simulation.writer(self) -> read Writer {
 }
 
 fn Simulation.hand_over(edit self, envelope: Envelope) {
+  claim if not @has_issued {
+    not old @has_issued and identical(@trust, old @trust) and every entry: Entry {
+      if @has_anywhere(entry) {
+        (old self).has_anywhere(entry) or envelope.message.carries(entry)
+      }
+    }
+  }
+
   id = envelope.recipient
   before = @writer().issuer.latest
   match @nodes[id].controller.receive(envelope.sender, envelope.message) {
