@@ -47,7 +47,19 @@ fn steps_for(options: Options) -> List<Step> {
   }
 }
 
+// Prints the summary, and returns the exit code.
+fn conclude(output: Report) -> u8 {
+  claim result == if output.has_broken_trust() { 1 } else { 0 }
+
+  output.print_summary()
+  if output.has_broken_trust() { 1 } else { 0 }
+}
+
 fn main() -> u8 {
+  // No known input makes a trustworthy read fail, so no test of the command could show this.
+  claim after scenario.play returned _ { conclude called }
+  claim every conclude returned code { result == code }
+
   options = cli.read<Options>("meters") catch e { return cli.report(e) }
   steps = steps_for(options) catch e {
     return io.report(2, "meters: {system.unquoted_line(e.message)}")
@@ -57,6 +69,5 @@ fn main() -> u8 {
   setup = Setup { controllers: options.controllers, conditions, seed: options.seed }
   var output = Report(not options.quiet)
   with Journal = edit output { scenario.play(setup, steps) }
-  output.print_summary()
-  if output.has_broken_trust() { 1 } else { 0 }
+  conclude(output)
 }

@@ -1,5 +1,6 @@
 // These tests run the real main on a simulated machine.
 import server/scenarios { CommandResult, run_command }
+import ./events { Answer, Reading }
 
 fn with_tool(scene: fn()) {
   scenarios.run(main, autostart: false, files: [("script", "write 25\nread 2\n")], scene)
@@ -84,4 +85,23 @@ test "a storm can't corrupt more controllers than there are" with scenarios {
     expect run_command("storm -n 3 --scramble 4")
       == CommandResult { exit_code: 2, stderr: "meters: there are only 3 controllers to corrupt\n" }
   })
+}
+
+test "the exit code is 1 once a trustworthy read has failed, whatever follows it" {
+  answer: Answer = each(:right(1), :wrong(1), :uncertain)
+  was_trusted = each(false, true)
+  var output = Report(false)
+  with Journal = edit output {
+    Journal.note(1, :answered(Reading { reader: 1, began_at: 0, answer, was_trusted }))
+    Journal.note(2, :corrupted(:scramble(1)))
+    Journal.note(3, :trusted)
+    Journal.note(4, :answered(Reading {
+      reader: 1,
+      began_at: 3,
+      answer: :right(1),
+      was_trusted: true,
+    }))
+  }
+
+  expect conclude(output) == if was_trusted and answer != :right(1) { 1 } else { 0 }
 }

@@ -3,7 +3,7 @@ import ./events { Answer, Event, Journal, Reading }
 import ./trust { Doubt }
 import ./versions { Version }
 
-type Tally { right: Int = 0, uncertain: Int = 0, wrong: Int = 0 }
+type Tally { right: Size = 0, uncertain: Size = 0, wrong: Size = 0 }
 
 fn Tally.add(edit self, answer: Answer) {
   match answer {
@@ -28,10 +28,21 @@ pub type Report {
   past_outages: List<Text> = [],
 }
 
-pub fn Report.new(shows_timeline: Bool) -> Report { Report { shows_timeline } }
+pub fn Report.new(shows_timeline: Bool) -> Report {
+  claim not result.has_broken_trust()
+
+  Report { shows_timeline }
+}
 
 pub Report is Journal {
   fn note(edit self, tick: Int, event: Event) {
+    // One trustworthy read that isn't right breaks trust for good, and nothing else does.
+    claim @has_broken_trust()
+      == ((old self).has_broken_trust()
+        or (event is :answered(reading)
+          and reading.was_trusted
+          and reading.answer is not :right(_)))
+
     if @shows_timeline { Console.print("{"{tick}".pad_start(6)}  {describe(event)}") }
     match event {
       :relabeled(_, _) => @new_labels += 1
