@@ -34,3 +34,12 @@ test "an id is found when rivals list the next 1,024, even past the largest" {
   expect made.id == previous +% 1025
   expect rivals.all(rival => made.beats(rival))
 }
+
+test "each place in a label's list counts, for it and against its rival" {
+  at = each(0..capacity)
+  var winner = label(2, [0]), loser = label(1, [0])
+  winner.beaten[at] = 1
+  expect winner.beats(loser)
+  loser.beaten[at] = 2
+  expect not winner.beats(loser) and not loser.beats(winner)
+}

@@ -58,3 +58,9 @@ test "a label that the writer has forgotten doesn't pass for a newer one" {
   for _ in 0..16 * 200 { expect not first.beats(issuer.issue([])) }
   expect not issuer.latest.beats(first)
 }
+
+test "counters aren't compared under labels that only share an id" {
+  low = Version { label: label(5, [4]), counter: 1 }
+  high = Version { label: label(5, [3]), counter: 9 }
+  expect not high.beats(low) and not low.beats(high)
+}
