@@ -15,10 +15,13 @@ pub fn entry(id: u16, beaten: [u16], counter: Counter, tariff: Tariff) -> Entry 
   Entry { version: Version { label: label(id, beaten), counter }, tariff }
 }
 
-pub data Recorder { events: List<Event> = [] }
+pub data Recorder { events: List<Event> = [], ticks: List<Int> = [] }
 
 pub Recorder is Journal {
-  fn note(edit self, _tick: Int, event: Event) { @events.push(event) }
+  fn note(edit self, tick: Int, event: Event) {
+    @events.push(event)
+    @ticks.push(tick)
+  }
 }
 
 pub fn answers(events: [Event]) -> List<Answer> {

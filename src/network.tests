@@ -34,3 +34,9 @@ test "an unplugged controller neither sends nor receives" {
   network.plug(id)
   expect arrivals(edit network, 5).size == 5
 }
+
+test "messages take each delay from one tick to the longest" {
+  var network = Network(Conditions { max_delay: 4, loss: 0 }, 1)
+  for _ in 0..100 { network.send(10, 0, 1, :request(0, :query)) }
+  expect Set.of(network.queue.map(envelope => envelope.due)) == Set.of([11, 12, 13, 14])
+}

@@ -3,11 +3,13 @@ import ./helpers { Recorder, answers }
 import ./network { Conditions }
 import ./rounds
 
-fn events_of(setup: Setup, steps: [Step]) -> List<Event> {
+fn record(setup: Setup, steps: [Step]) -> Recorder {
   var recorder = Recorder {}
   with Journal = edit recorder { play(setup, steps) }
-  recorder.events
+  recorder
 }
+
+fn events_of(setup: Setup, steps: [Step]) -> List<Event> { record(setup, steps).events }
 
 fn cluster(controllers: rounds.ClusterSize, seed: u64, loss: network.LossPercent = 20) -> Setup {
   Setup { controllers, conditions: Conditions { max_delay: 4, loss }, seed }
@@ -49,6 +51,40 @@ test "a write waits for a majority, and ends when there's one again" (seed: u64)
 
 test "traffic stops at a write that can't reach a majority" {
   expect events_of(cluster(3, 1), [:unplug(0), :traffic(5)]).count(event => event is :wrote(_)) == 0
+}
+
+// If the tariffs were all the same, no read could be told from an older one.
+test "traffic makes each tariff one more than the last, and wraps around" {
+  events = events_of(cluster(3, 1), [:start_write(4_294_967_293), :traffic(4)])
+  expect events.filter_map(event => if event is :wrote(entry) { entry.tariff } else { none })
+    == [4_294_967_293, 4_294_967_294, 4_294_967_295, 0, 1]
+}
+
+// With no loss and a delay of one tick, every operation takes four ticks.
+const steady = Setup { controllers: 3, conditions: Conditions { max_delay: 1, loss: 0 }, seed: 1 }
+
+test "in traffic, every reader begins some reads in the middle of a write" {
+  run = record(steady, [:traffic(30)])
+  var write_ends = List<Int>(), readers = Set<Size>()
+  for at, event in run.events {
+    if event is :wrote(_) { write_ends.push(run.ticks[at]) }
+    if event is :answered(reading) and write_ends.any(end => end - 4 < reading.began_at < end) {
+      readers.add(reading.reader)
+    }
+  }
+
+  expect readers == Set.of([1, 2])
+}
+
+test "a wait lets just that many ticks pass" {
+  expect record(steady, [:unplug(1), :wait(7), :plug(1)]).ticks[..2] == [0, 7]
+}
+
+test "the garbage that a fault leaves depends on the seed" {
+  // With no writes, a reader can only come by a new tariff from garbage.
+  steps: List<Step> = [:corrupt(:scramble(1)), :unplug(0), :start_read(2)]
+  seen = List.filled_by(50, seed => answers(events_of(Setup { ..steady, seed: u64(seed) }, steps)))
+  expect Set.of(seen).size >= 5
 }
 
 test "the same seed gives the same run" (seed: u64) {

@@ -116,6 +116,36 @@ test "garble replaces as many messages as it says, and nothing else" (seed: u64)
   expect (simulation.trust.since is none) == (limit > 0)
 }
 
+test "garble may hit any of the queued messages" {
+  before = storing()
+  var recipients = Set<Size>()
+  for seed in 0..30 {
+    var simulation = copy before
+    simulation.corrupt(:garble(1), u64(seed))
+    for envelope in simulation.network.queue {
+      if not before.network.queue.has(envelope) { recipients.add(envelope.recipient) }
+    }
+  }
+
+  expect recipients.size == 3
+}
+
+test "garbage is made to rival the version that's in use" {
+  var simulation = steady()
+  for tariff in 0..40 {
+    simulation.start_write(u32(tariff))
+    simulation.wait(4)
+  }
+
+  in_use = simulation.writer().issuer.latest
+  garbage = List.filled_by(50, seed => {
+    simulation.corrupt(:scramble(1), u64(seed))
+    simulation.nodes[1].controller.held.version
+  })
+
+  expect garbage.any(version => version.label == in_use.label and version.beats(in_use))
+}
+
 test "max-counter fills one controller's counters, and changes nothing else" {
   id = each(0..3)
   var simulation = storing()

@@ -6,3 +6,9 @@ test "a storm hits as many different controllers as it's told to" (seed: u64) {
 }
 
 expect Storm { max_counters: 4 }.steps(3, 1) is none
+
+test "a storm fills as many different controllers' counters as it's told to" (seed: u64) {
+  steps = Storm { scramble: 0, max_counters: 3, garble: 0 }.steps(3, seed) else panic("it fits")
+  expect steps.size == 6
+  for id in 0..3 { expect steps.has(:corrupt(:max_counter(id))) }
+}
