@@ -105,3 +105,42 @@ test "the exit code is 1 once a trustworthy read has failed, whatever follows it
 
   expect conclude(output) == if was_trusted and answer != :right(1) { 1 } else { 0 }
 }
+
+test "the timeline shows a controller that's cut off, and then its read" with scenarios {
+  input = "unplug 1\nread 1\nstart read 1\nplug 1"
+  with_tool(() => {
+    expect run_command("{steady} play -", input: input).stdout.lines()[..5] == [
+      "     0  controller 1 is unplugged",
+      "     0  controller 1 is waiting for a majority",
+      "     0  controller 1 is still waiting for a majority, and takes nothing new",
+      "     0  controller 1 is plugged in",
+      "     6  controller 1 read 0 (began at 0)",
+    ]
+  })
+}
+
+test "each option reaches the simulation" with scenarios {
+  with_tool(() => {
+    usual = run_command("play script")
+    for option in ["-n 9", "--seed 2", "--loss 60", "--delay 9"] {
+      changed = run_command("play script {option}")
+      expect changed.exit_code == 0 and changed.stdout != usual.stdout
+    }
+
+    expect run_command("play script -q").stdout
+      == "Writes: 1, with 0 new labels\nReads while trustworthy: 1 right, 0 uncertain, 0 wrong\n"
+  })
+}
+
+test "the seed chooses a storm's victims" with scenarios {
+  with_tool(() => {
+    var timelines = ""
+    for seed in 1..=12 {
+      timelines += run_command("{steady} storm --scramble 1 --seed {seed}").stdout
+    }
+
+    for id in 0..3 {
+      expect timelines.contains("FAULT: controller {id}'s memory is scrambled")
+    }
+  })
+}

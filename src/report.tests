@@ -1,3 +1,6 @@
+import ./helpers { entry }
+import ./register
+
 test "only a bad answer to a trusted read breaks trust" {
   answer: Answer = each(:right(1), :wrong(1), :uncertain)
   was_trusted = each(false, true)
@@ -7,4 +10,68 @@ test "only a bad answer to a trusted read breaks trust" {
   }
 
   expect report.has_broken_trust() == (was_trusted and answer != :right(1))
+}
+
+fn reading(answer: Answer) -> Event {
+  :answered(Reading { reader: 2, began_at: 7, answer, was_trusted: false })
+}
+
+test "the timeline tells right, wrong and uncertain reads apart" {
+  expect describe(reading(:right(25))) == "controller 2 read 25 (began at 7)"
+  expect describe(reading(:wrong(25))) == "controller 2 read 25, which is WRONG (began at 7)"
+  expect describe(reading(:uncertain))
+    == "controller 2 is UNCERTAIN: no single newest version (began at 7)"
+}
+
+test "the timeline says why the writer makes a label" {
+  made = entry(2, [1], 0, 0).version
+  expect describe(:relabeled(entry(1, [0], 15, 0).version, made))
+    == "L1.15 is full, so the writer makes label L2"
+  expect describe(:relabeled(entry(1, [0], 14, 0).version, made))
+    == "L1.14 has a rival, so the writer makes label L2"
+}
+
+test "the timeline says why reads aren't trustworthy" {
+  (doubt, why) = each(
+    (Doubt.needs_write, "a new write has to finish first"),
+    (:leftover(:controller(2)), "controller 2 has a leftover version"),
+    (:leftover(:network), "a queued message has a leftover version"),
+    (:late_replies, "replies from before the fault may still arrive"),
+  )
+
+  expect describe(:ended(doubt)) == "the run ends, and reads aren't trustworthy: {why}"
+  expect describe(:doubted(doubt)) == "DOUBT: the writer's record no longer covers everyone: {why}"
+}
+
+test "each kind of answer is counted by itself" {
+  var tally = Tally {}
+  for answer in [Answer.right(1), :uncertain, :uncertain, :wrong(1), :wrong(1), :wrong(2)] {
+    tally.add(answer)
+  }
+
+  expect tally.summary() == "1 right, 2 uncertain, 3 wrong"
+}
+
+test "a period of doubt runs from the first fault or doubt until trust is back" {
+  wrote = Event.wrote(register.factory_entry)
+  var report = Report(false)
+  with Journal = edit report {
+    events: List<Event> = [
+      wrote,
+      :corrupted(:scramble(1)),
+      wrote,
+      :corrupted(:garble(1)),
+      wrote,
+      :trusted,
+      :doubted(:leftover(:network)),
+      wrote,
+      :trusted,
+    ]
+    for tick, event in events { Journal.note(tick, event) }
+  }
+
+  expect report.past_outages == [
+    "In doubt from tick 1, and after 2 writes, trustworthy again at tick 5",
+    "In doubt from tick 6, and after 1 write, trustworthy again at tick 8",
+  ]
 }
