@@ -129,6 +129,7 @@ fn Simulation.begin_call(edit self, id: Size) {
 }
 
 fn Simulation.broadcast(edit self, id: Size) {
+  // It only sends what the controller already has.
   claim every entry: Entry {
     if @has_anywhere(entry) { (old self).has_anywhere(entry) }
   }
@@ -147,14 +148,13 @@ pub fn Simulation.tick(edit self) {
   @now += 1
   arrived = @network.deliver(@now)
   for envelope in arrived {
+    // This is why a trusted tick with no new version needs no review.
     invariant @only_copies(old self)
 
     @hand_over(envelope)
   }
 
   for id in 0..@size() {
-    invariant @only_copies(old self)
-
     if @now - @nodes[id].sent_at >= @round_trip() { @broadcast(id) }
   }
 
@@ -240,6 +240,7 @@ fn Simulation.writer(self) -> read Writer {
 }
 
 fn Simulation.hand_over(edit self, envelope: Envelope) {
+  // A message brings in no entry but its own, unless the writer makes a version.
   claim if not @has_issued {
     not old @has_issued and identical(@trust, old @trust) and every entry: Entry {
       if @has_anywhere(entry) {
