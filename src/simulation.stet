@@ -35,6 +35,9 @@ pub type Simulation {
     if (old self).is_trust_earned() { @is_trust_earned() }
   }
 
+  // Nothing cuts short the wait that a fault began.
+  claim every pub method except [corrupt] { @trust.drained_at == old @trust.drained_at }
+
 pub fn Simulation.new(setup: Setup) -> Simulation {
   claim result.is_trust_earned()
 
