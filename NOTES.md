@@ -36,6 +36,7 @@
 - Two tariffs under the newest version make a read uncertain.
 - A scrambled controller forgets the operation that it was asked for, and may carry out one that
   nobody asked for. Its role and the cluster's size aren't scrambled, and nor is a message's address.
+- `max-counter` leaves alone the versions that an open operation is working with.
 - Reads are judged by tariffs alone, so one whose tariff was written more than once is taken for the
   earliest write that fits. If it began in doubt and ends in trust, it only holds later reads to the
   first write of that tariff.

@@ -39,7 +39,7 @@ or a rival isn't beaten, it makes a label that beats them all. The other control
 | `traffic N` | Makes N writes, while the others read at random |
 | `wait TICKS` | Lets time pass |
 | `unplug C`, `plug C` | Takes a controller off the network, or puts it back |
-| `max-counter C` | Sets a controller's counters to their maximum |
+| `max-counter C` | Sets the counter that C holds to its maximum, and if C is the writer, its latest one too |
 | `scramble C` | Replaces all of a controller's memory |
 | `garble N` | Replaces up to N queued messages |
 | `# …` | Nothing: it's a comment |
@@ -51,21 +51,51 @@ controller or message has a leftover from before it. Until then they may be unce
 The exit code is 2 for a bad option or script, and 1 if a trustworthy read failed, which would be a bug.
 
 ## What's proved
-These hold whatever a controller's memory and messages contain.
-- A new label can always be made, and beats every label in the writer's record.
-- The writer's next version beats its last one and all that its quorum reported, even with full counters.
+**Of a controller,** one message at a time, whatever its memory and the message contain:
+- A new label can always be made, and beats every label in the writer's record. The record takes in
+  each rival that a reply shows, and only loses its oldest labels, to make room.
+- The writer stores the tariff that it was asked for. Its version beats the writer's last one, its
+  record and all that its quorum reported, even with full counters.
 - Labels and the record are arrays of a fixed size. No message makes a counter overflow, or a
   controller crash.
 - A reader goes on with its quorum's single newest version, and reports uncertainty if there's none.
-  It returns that tariff only once a majority has reported holding that version or a newer one.
-- A write is done only once a majority has reported holding it.
-- No message makes a controller give up its version, except for one that beats it.
+  It returns that tariff exactly when a majority has answered its write-back, each with that version
+  or a newer one.
+- A write is done exactly when a majority has answered its store, each holding that very entry.
+- Each round begins with no replies and the next tag, and counts only replies with that tag, one for
+  each controller. Any two majorities share a controller.
+- A controller takes each newer version that it's asked to store, and gives up its own for nothing
+  else. It reports what it holds, and passes on just what its reader or writer decided.
+
+These take "beats" as the code defines it. That no two versions beat each other is proved, and the rest
+of that definition is tested. They say what controllers *reported*, and a garbled reply can lie. They
+don't cover the network, so that no reply outlives the 65,536 tags is only argued, in a comment.
+
+**Of the simulator:**
+- Every fault ends trust, except a `garble` that hits nothing.
+- Trust comes back at the first tick when nothing held, queued or in an open operation is a leftover,
+  the writer is idle, a majority holds the last write, and a round trip has passed since the fault.
+  For as long as it lasts, there's no leftover.
+- A read's tariff is called right exactly if it's among the writes that the history allowed when the
+  read began. It then rules out older writes for later reads (NOTES.md has the case of a repeated tariff).
+- The report remembers any trustworthy read that isn't right, and the exit code is then 1.
+
+These stop at the bookkeeping that feeds them, which is only tested: which versions count as made for a
+real write since the fault, and so aren't leftovers; that the history hears of each write and read;
+which reads count as trustworthy; and that each verdict reaches the report.
+
+## What's checked as it runs
+- That trustworthy reads are right. The simulator judges every read, and exits with 1 if one isn't.
+- That a reply's sender is in the cluster, and that a busy controller is given no new operation. The
+  simulator isn't proved free of crashes, as a controller's handling of a message is.
 
 ## What's only tested
-- That trustworthy reads are right. The simulator also checks this on every read.
+- That trustworthy reads are right in every run. One test audits each verdict of random runs against a
+  record of its own, on networks with fast and slow links.
 - That further writes restore trust once every controller is in reach. With no loss and a quiet
   network, two are enough. With loss there's no fixed number.
-- The simulator itself: its network, faults, verdicts and output.
+- That each fault damages what it says and nothing else, and that a scramble reaches all of memory.
+- The network's loss and unplugging, scripts, options and what's printed.
 
 A bounded record has a limit: a controller that's away for too long comes back as a rival, with no
 corruption at all. NOTES.md has the numbers.

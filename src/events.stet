@@ -13,7 +13,7 @@ pub type Answer = right(Tariff) | wrong(Tariff) | uncertain
 pub data Reading { reader: Size, began_at: Int, answer: Answer, was_trusted: Bool }
 
 pub type Fault =
-  | max_counter(id: Size)   // Sets each counter that a controller keeps to its maximum.
+  | max_counter(id: Size)   // Fills the counter that a controller holds, and the writer's own.
   | scramble(id: Size)      // Replaces all of a controller's memory.
   | garble(messages: Size)  // Replaces that many queued messages, or all if there are fewer.
 
