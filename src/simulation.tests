@@ -232,6 +232,23 @@ test "a read that began in doubt binds trusted reads too, unless it may be right
   expect answers(Journal.events) == [:right(tariff), verdict]
 }
 
+// This would run into the test's limit if each recovery searched the whole history.
+test "recoveries are no slower after a million writes" {
+  var simulation = steady()
+  for _ in 0..1_000_000 { simulation.history.begin_write(0) }
+  simulation.history.finish_write()
+
+  for tariff in 1..=20_000 {
+    simulation.corrupt(:max_counter(0), 1)
+    simulation.start_write(u32(tariff))
+    simulation.wait(3)
+    simulation.start_read(1)
+    simulation.wait(4)
+    expect simulation.trust.since == simulation.now - 3
+    expect answers(Journal.events.last_items(1)) == [:right(u32(tariff))]
+  }
+}
+
 // Rules 5 and 6 once more, from the words of NOTES.md, with no help from `history` or `trust`.
 // Tariffs rise, so an older one is a smaller one, and they start above any that garbage has.
 type Auditor {
