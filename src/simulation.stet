@@ -1,4 +1,5 @@
 // Runs a cluster of controllers on the simulated network, one tick at a time, and judges its reads.
+import cost
 import random
 import ./controller { Controller, writer_id }
 import ./events { Answer, Fault, Journal, Reading }
@@ -100,13 +101,18 @@ pub fn Simulation.corrupt(edit self, fault: Fault, seed: u64) {
         envelope.message = noise.message(envelope.message)
       }
 
-      if count > 0 { @trust.note_fault(@now + @round_trip()) }
+      if count > 0 { @note_fault() }
       return @note(:corrupted(:garble(count)))
     }
   }
 
-  @trust.note_fault(@now + @round_trip())
+  @note_fault()
   @note(:corrupted(fault))
+}
+
+fn Simulation.note_fault(edit self) {
+  @trust.note_fault(@now + @round_trip())
+  @history.note_fault()
 }
 
 pub fn Simulation.start_write(edit self, tariff: Tariff) {
@@ -302,6 +308,10 @@ fn Simulation.judge(edit self, call: Call, tariff: Tariff) -> Answer {
     } else {
       old @history.floor
     }
+
+  // Writes that were out of date before both the read and the last fault add nothing to the work.
+  spec recent = (old @history).writes.size - min(call.floor, old @history.floor_at_fault)
+  claim cost.steps() <= 4 * recent + 10
 
   write = @history.source(tariff, call.floor) else return :wrong(tariff)
 
