@@ -39,6 +39,6 @@
 - `max-counter` leaves alone the versions that an open operation is working with.
 - Reads are judged by tariffs alone, so one whose tariff was written more than once is taken for the
   earliest write that fits. If it began in doubt and ends in trust, it only holds later reads to the
-  first write of that tariff.
+  first write of that tariff that wasn't out of date at the last fault.
 - Any fault ends trust, even a harmless one, except a `garble` that finds no messages.
 - `traffic` makes each tariff one more than the last one written.

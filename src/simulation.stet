@@ -300,8 +300,9 @@ fn Simulation.judge(edit self, call: Call, tariff: Tariff) -> Answer {
 
   // Later reads are then held to that write, unless they're already held to a newer one.
   claim @history.writes == old @history.writes
+  spec oldest = min(call.floor, old @history.floor_at_fault)
   spec began_in_past_doubt = old @trust.since is some(since) and call.began_at < since
-  spec earliest = if began_in_past_doubt { 0 } else { call.floor }
+  spec earliest = if began_in_past_doubt { oldest } else { call.floor }
   claim @history.floor
     == if result is :right(_) {
       max(old @history.floor, @history.source(tariff, earliest) else 0)
@@ -310,14 +311,16 @@ fn Simulation.judge(edit self, call: Call, tariff: Tariff) -> Answer {
     }
 
   // Writes that were out of date before both the read and the last fault add nothing to the work.
-  spec recent = (old @history).writes.size - min(call.floor, old @history.floor_at_fault)
-  claim cost.steps() <= 4 * recent + 10
+  claim cost.steps() <= 4 * (@history.writes.size - oldest) + 10
 
-  write = @history.source(tariff, call.floor) else return :wrong(tariff)
+  if @history.source(tariff, call.floor) is none { return :wrong(tariff) }
 
   // A read that began before trust came back may be right by luck, with an out-of-date write of the
-  // same tariff. So it only holds trusted ones to the first write of that tariff.
+  // same tariff. That write can't be a leftover from before the fault, so the read holds trusted
+  // ones to the first write of its tariff since then.
   may_be_lucky = @trust.since is not none and not @trust.covers(call.began_at)
-  @history.mark_seen(if may_be_lucky { @history.source(tariff, 0) else write } else { write })
+  floor = if may_be_lucky { min(call.floor, @history.floor_at_fault) } else { call.floor }
+  write = @history.source(tariff, floor) else panic("a lower floor allows the same writes")
+  @history.mark_seen(write)
   :right(tariff)
 }

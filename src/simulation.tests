@@ -213,17 +213,25 @@ test "corruption can take reads back to before an earlier read, and that's calle
 }
 
 test "a read that began in doubt binds trusted reads too, unless it may be right by luck" {
-  // The factory's tariff was 0, so a read of 0 might be a stale one.
-  (tariff, verdict) = each((u32(30), Answer.wrong(25)), (0, :right(25)))
+  // A read of 15 might be a stale one. A read of 0 can't be, since the factory's entry is a
+  // leftover, and trust has come back.
+  (tariff, verdict) = each((u32(30), Answer.wrong(25)), (0, :wrong(25)), (15, :right(25)))
   var simulation = steady()
   simulation.start_write(10)
   simulation.wait(4)
   simulation.corrupt(:max_counter(0), 1)
+  simulation.unplug(2)
+  for in_doubt in [15, 20] {
+    simulation.start_write(u32(in_doubt))
+    simulation.wait(4)
+  }
+
+  simulation.plug(2)
   simulation.start_write(25)
   simulation.wait(3)
   simulation.start_read(1)
   simulation.tick()
-  expect simulation.trust.since == 8
+  expect simulation.trust.since == 16
 
   simulation.start_write(tariff)
   simulation.finish_call(1, :tariff(tariff))
