@@ -116,6 +116,18 @@ test "garble replaces as many messages as it says, and nothing else" (seed: u64)
   expect (simulation.trust.since is none) == (limit > 0)
 }
 
+test "garble changes every message that it counts, at any point in an operation" (seed: u64) {
+  var simulation = steady()
+  simulation.start_write(25)
+  simulation.start_read(1)
+  simulation.wait(each(0..4))
+  before = copy simulation.network.queue
+  simulation.corrupt(:garble(100), seed)
+
+  expect Journal.events.last() == :corrupted(:garble(6))
+  expect simulation.network.queue.all(envelope => not before.has(envelope))
+}
+
 test "garble may hit any of the queued messages" {
   before = storing()
   var recipients = Set<Size>()
