@@ -92,6 +92,9 @@ pub fn Noise.controller(edit self, real: Controller) -> Controller {
 
 // Half of the time the tag survives, so that a garbled reply can be counted in a real quorum.
 pub fn Noise.message(edit self, real: Message) -> Message {
+  // A message that's reported as garbled has really changed.
+  claim result != real
+
   var tag = match real {
     :request(real_tag, _) => real_tag
     :reply(reply) => reply.tag
