@@ -101,9 +101,11 @@ pub fn Noise.message(edit self, real: Message) -> Message {
   }
 
   if @one_in(2) { tag = @tag(tag) }
-  match @rng.below(5) {
+  garbage: Message = match @rng.below(5) {
     0 => :request(tag, :query)
     1 | 2 => :request(tag, :store(@entry()))
     else => :reply(Reply { tag, held: @entry() })
   }
+
+  if garbage == real { :request(tag +% 1, :query) } else { garbage }
 }
