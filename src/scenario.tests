@@ -221,3 +221,17 @@ test "a controller that was away for more labels than the record holds makes rea
   expect events.has(:doubted(:leftover(:controller(2))))
   expect answers(events).last_items(2) == [:uncertain, :right(25)]
 }
+
+// It leaves with a label's last version, so the writer forgets that label as soon as it can.
+test "a controller can be away for 512 writes, and no more, before it causes doubt" {
+  writes = each(512, 513)
+  events = events_of(Setup { ..steady, controllers: each(3, 15) }, [
+    :traffic(15),
+    :unplug(2),
+    :traffic(writes),
+    :plug(2),
+    :start_read(2),
+  ])
+  expect_trusted_reads_right(events)
+  expect events.any(event => event is :doubted(_)) == (writes > 512)
+}

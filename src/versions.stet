@@ -37,11 +37,29 @@ pub spec fn Issuer.still_records(self, before: Issuer, newest: Int) -> Bool {
   }
 }
 
+// Whether the writer can take this version into account with no more room in its record.
+pub spec fn Issuer.knows(self, version: Version) -> Bool {
+  @has_passed(version) or @rivals.has(version.label)
+}
+
+// Whether it has forgotten nothing, or just one label if it has retired its own.
+pub spec fn Issuer.has_only_made_room_to_retire(self, before: Issuer) -> Bool {
+  every lost in before.rivals {
+    if not @rivals.has(lost) {
+      @latest.label != before.latest.label
+        and every other in before.rivals { other == lost or @rivals.has(other) }
+    }
+  }
+}
+
 // Moves a label to the front of the record. If it's new there, the last one is forgotten.
 fn remember(edit rivals: [Label; capacity], label: Label) {
   claim never panics
   claim rivals[0] == label
   claim has_slipped_at_most_one(old rivals, rivals)
+  claim if (old rivals).has(label) {
+    every rival in old rivals { rivals.has(rival) }
+  }
 
   freed = rivals.find(label) else capacity - 1
   for at in reverse 0..freed { rivals[at + 1] = rivals[at] }
@@ -59,6 +77,7 @@ pub fn Issuer.observe(edit self, version: Version) {
   claim @latest == old @latest
   claim @has_passed(version) or @rivals[0] == version.label
   claim has_slipped_at_most_one(old @rivals, @rivals)
+  claim if (old self).knows(version) { @still_records(old self, capacity) }
 
   if not @has_passed(version) { remember(edit @rivals, version.label) }
 }
@@ -76,6 +95,9 @@ pub fn Issuer.issue(edit self, quorum: [Version]) -> Version {
 
   // It can't get there by forgetting rivals, beyond the oldest, which have to make room.
   claim @still_records(old self, capacity - quorum.size - 1)
+  claim if quorum.all(version => (old self).knows(version)) {
+    @has_only_made_room_to_retire(old self)
+  }
 
   spec before = @rivals
   for at, version in quorum {
@@ -88,6 +110,9 @@ pub fn Issuer.issue(edit self, quorum: [Version]) -> Version {
     invariant every was in 0..capacity - at {
       any place in 0..=was + at { @rivals[place] == before[was] }
     }
+
+    // And while the versions are all known, nothing is lost.
+    invariant if quorum.all(seen => (old self).knows(seen)) { @still_records(old self, capacity) }
 
     @observe(version)
   }

@@ -62,6 +62,12 @@ pub fn Writer.receive(edit self, sender: Size, reply: Reply) -> Progress {
   spec room = if result == :new_round { heard.answers().size + 2 } else { 1 }
   claim @issuer.still_records(old @issuer, labels.capacity - room)
 
+  // Replies that show nothing new don't wear the record away, however many there are.
+  claim if (old @issuer).knows(reply.held.version)
+      and (result != :new_round or heard.answers().all(held => (old @issuer).knows(held.version))) {
+    @issuer.has_only_made_room_to_retire(old @issuer)
+  }
+
   // A write is done only when a majority has reported holding that very entry, and then it is.
   claim if result is :finished(outcome) {
     old @phase is :storing(entry)
