@@ -76,10 +76,11 @@ pub fn Simulation.plug(edit self, id: Size) {
 pub fn Simulation.corrupt(edit self, fault: Fault, seed: u64) {
   // Every fault that hits something ends trust, for a round trip at least.
   claim if fault is :garble(limit) and min(limit, (old @network.queue).size) == 0 {
-    identical(@trust, old @trust)
+    identical(@trust, old @trust) and identical(@history, old @history)
   } else {
     @trust.since is none
       and @trust.sound.is_empty()
+      and @history.floor_at_fault == old @history.floor
       and @trust.drained_at == @now + 2 * @network.conditions.max_delay
   }
 
