@@ -1,5 +1,5 @@
 // These tests run the real main on a simulated machine.
-import server/scenarios { CommandResult, run_command }
+import server/scenarios { CommandResult, run_command, write_file }
 import ./events { Answer, Reading }
 
 fn with_tool(scene: fn()) {
@@ -24,12 +24,16 @@ test "a script from a file or from standard input prints a timeline" with scenar
 
 test "bad input is refused before anything runs" with scenarios {
   with_tool(() => {
+    write_file("latin1", concat(["write 25 # caf", [u8(0xe9)]]))
     expect run_command("play x")
       == CommandResult { exit_code: 2, stderr: "meters: \"x\": no such file or folder\n" }
     expect run_command("play -", input: "write 1\nread 5") == CommandResult {
       exit_code: 2,
       stderr: "meters: line 2: there's no such controller (they're numbered from 0)\n",
     }
+
+    expect run_command("play latin1")
+      == CommandResult { exit_code: 2, stderr: "meters: the script isn't UTF-8\n" }
 
     for option in ["-n 1", "-n 16", "--loss 100", "--delay 0", "--delay 1001"] {
       expect run_command("play script {option}").exit_code == 2
@@ -142,5 +146,28 @@ test "the seed chooses a storm's victims" with scenarios {
     for id in 0..3 {
       expect timelines.contains("FAULT: controller {id}'s memory is scrambled")
     }
+  })
+}
+
+const hidden_rival: [u8] = embed "../examples/hidden-rival.txt"
+
+test "the example does what its comments say" with scenarios {
+  with_tool(() => {
+    write_file("example", hidden_rival)
+    timeline = run_command("play example -n 3").stdout.lines()
+    expect timeline.filter(line => not line.contains("plugged"))[..12] == [
+      "    16  wrote 25 as L1.1",
+      "    16  FAULT: controller 2's memory is scrambled",
+      "    46  wrote 30 as L1.2",
+      "    70  controller 1 read 30 (began at 46)",
+      "    85  controller 2 finished an operation that nobody asked for",
+      "    95  controller 1 read 22994, which is WRONG (began at 70)",
+      "   121  L1.2 has a rival, so the writer makes label L2",
+      "   127  wrote 35 as L2.0",
+      "   134  RECOVERED: reads that begin from now on are trustworthy",
+      "   139  controller 1 read 35 (began at 127)",
+      "   162  wrote 40 as L2.1",
+      "   175  controller 2 read 40 (began at 162)",
+    ]
   })
 }

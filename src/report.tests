@@ -23,6 +23,11 @@ test "the timeline tells right, wrong and uncertain reads apart" {
     == "controller 2 is UNCERTAIN: no single newest version (began at 7)"
 }
 
+test "the timeline says how many messages are garbled" {
+  expect describe(:corrupted(:garble(1))) == "FAULT: 1 queued message is garbled"
+  expect describe(:corrupted(:garble(4))) == "FAULT: 4 queued messages are garbled"
+}
+
 test "the timeline says why the writer makes a label" {
   made = entry(2, [1], 0, 0).version
   expect describe(:relabeled(entry(1, [0], 15, 0).version, made))

@@ -50,7 +50,11 @@ test "a write waits for a majority, and ends when there's one again" (seed: u64)
 }
 
 test "traffic stops at a write that can't reach a majority" {
-  expect events_of(cluster(3, 1), [:unplug(0), :traffic(5)]).count(event => event is :wrote(_)) == 0
+  events = events_of(cluster(3, 1), [:unplug(0), :traffic(5)])
+  expect events.count(event => event is :wrote(_)) == 0
+
+  // The timeline says so as the traffic stops, and again as the run ends.
+  expect events.count(event => event == :stuck(0)) == 2
 }
 
 // If the tariffs were all the same, no read could be told from an older one.
