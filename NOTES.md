@@ -4,16 +4,26 @@
 - **May a read be wrong just after corruption?** Here it may. A scrambled version can look like the
   newest one, and no reader can tell. The simulator marks such reads, and says when they can no
   longer happen.
+- **May one scrambled controller replace the tariff on all of them?** Here it may. Readers write back
+  what looks newest, and a scrambled writer may carry out a write that nobody asked for. With five
+  controllers, garbage is then read until the next write after about half of the scrambles of a reader,
+  and three quarters of the writer's. A checksum on each entry and on the writer's memory would stop
+  most of that, but the spec asks for recovery by labels, and doesn't mention one.
 - **Should the register heal with no new write?** Here it doesn't. The writer's own copy of the
-  tariff may be the scrambled one, so it never republishes it unasked.
+  tariff may be the scrambled one, so an idle writer never republishes it. So even a write that's done
+  *after* a fault can be undone, by a rival that its quorum missed. With five controllers and one
+  reader's counter at its maximum, about one such write in six is, and it takes another to recover.
+  The writer could store its tariff again when a late reply shows a rival, at the risk of spreading a
+  scrambled one.
 - **How large are the fixed sizes?** The spec gives none. A counter has 4 bits, a label has 33
   numbers of 16 bits, and the writer's record has 32 labels.
 - **How long may a controller be away?** A bounded record can't cover it forever. After 32 new labels
   (512 writes, with no faults) the writer has forgotten its label, and a read that includes it is
-  uncertain until a write beats it. After about a million writes the ids wrap around, and for up to
-  512 writes its old label passes for the newest, so a read can be wrong. Corruption can bring both
-  on sooner. The simulator withdraws its trust as soon as a new version doesn't beat one that's still
-  held. Is that enough, or should a controller that has been away for long be reset before it rejoins?
+  uncertain until a write beats it. That comes sooner if others return with older labels meanwhile.
+  After about a million writes the ids wrap around, and for up to 512 writes its old label passes for
+  the newest, so a read can be wrong, and spread the old tariff. Corruption can bring both on sooner.
+  The simulator withdraws its trust as soon as a new version doesn't beat one that's still held. Is
+  that enough, or should a controller that has been away for long be reset before it rejoins?
 
 ## Rules that must always hold
 1. A new label beats every label in the writer's record of rivals.

@@ -53,7 +53,8 @@ The exit code is 2 for a bad option or script, and 1 if a trustworthy read faile
 ## What's proved
 **Of a controller,** one message at a time, whatever its memory and the message contain:
 - A new label can always be made, and beats every label in the writer's record. The record takes in
-  each rival that a reply shows, and only loses its oldest labels, to make room.
+  each rival that a reply shows, and only loses its oldest labels. While replies show nothing new, it
+  loses none, except one when the writer retires its own label.
 - The writer stores the tariff that it was asked for. Its version beats the writer's last one, its
   record and all that its quorum reported, even with full counters.
 - Labels and the record are arrays of a fixed size. No message makes a counter overflow, or a
@@ -72,17 +73,20 @@ of that definition is tested. They say what controllers *reported*, and a garble
 don't cover the network, so that no reply outlives the 65,536 tags is only argued, in a comment.
 
 **Of the simulator:**
-- Every fault ends trust, except a `garble` that hits nothing.
+- Every fault ends trust, except a `garble` that hits nothing. Garbage that's made for a message
+  differs from it.
 - Trust comes back at the first tick when nothing held, queued or in an open operation is a leftover,
   the writer is idle, a majority holds the last write, and a round trip has passed since the fault.
   For as long as it lasts, there's no leftover.
 - A read's tariff is called right exactly if it's among the writes that the history allowed when the
   read began. It then rules out older writes for later reads (NOTES.md has the case of a repeated tariff).
+  Writes that were out of date before both the read and the last fault add nothing to that work.
 - The report remembers any trustworthy read that isn't right, and the exit code is then 1.
 
 These stop at the bookkeeping that feeds them, which is only tested: which versions count as made for a
 real write since the fault, and so aren't leftovers; that the history hears of each write and read;
-which reads count as trustworthy; and that each verdict reaches the report.
+which reads count as trustworthy; that each verdict reaches the report; and that the exit code is taken
+from that same report.
 
 ## What's checked as it runs
 - That trustworthy reads are right. The simulator judges every read, and exits with 1 if one isn't.
@@ -94,6 +98,7 @@ which reads count as trustworthy; and that each verdict reaches the report.
   record of its own, on networks with fast and slow links.
 - That further writes restore trust once every controller is in reach. With no loss and a quiet
   network, two are enough. With loss there's no fixed number.
+- That one controller can be away for 512 writes without causing doubt, if the others stay.
 - That each fault damages what it says and nothing else, and that a scramble reaches all of memory.
 - The network's loss and unplugging, scripts, options and what's printed.
 
