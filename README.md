@@ -80,7 +80,6 @@ don't cover the network, so that no reply outlives the 65,536 tags is only argue
   For as long as it lasts, there's no leftover.
 - A read's tariff is called right exactly if it's among the writes that the history allowed when the
   read began. It then rules out older writes for later reads (NOTES.md has the case of a repeated tariff).
-  Writes that were out of date before both the read and the last fault add nothing to that work.
 - The report remembers any trustworthy read that isn't right, and the exit code is then 1.
 
 These stop at the bookkeeping that feeds them, which is only tested: which versions count as made for a
@@ -99,6 +98,7 @@ from that same report.
 - That further writes restore trust once every controller is in reach. With no loss and a quiet
   network, two are enough. With loss there's no fixed number.
 - That one controller can be away for 512 writes without causing doubt, if the others stay.
+- That recoveries don't slow down with the number of writes that came before.
 - That each fault damages what it says and nothing else, and that a scramble reaches all of memory.
 - The network's loss and unplugging, scripts, options and what's printed.
 

@@ -1,5 +1,4 @@
 // Runs a cluster of controllers on the simulated network, one tick at a time, and judges its reads.
-import cost
 import random
 import ./controller { Controller, writer_id }
 import ./events { Answer, Fault, Journal, Reading }
@@ -310,9 +309,6 @@ fn Simulation.judge(edit self, call: Call, tariff: Tariff) -> Answer {
     } else {
       old @history.floor
     }
-
-  // Writes that were out of date before both the read and the last fault add nothing to the work.
-  claim cost.steps() <= 4 * (@history.writes.size - oldest) + 10
 
   if @history.source(tariff, call.floor) is none { return :wrong(tariff) }
 

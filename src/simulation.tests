@@ -252,7 +252,8 @@ test "a read that began in doubt binds trusted reads too, unless it may be right
   expect answers(Journal.events) == [:right(tariff), verdict]
 }
 
-// This would run into the test's limit if each recovery searched the whole history.
+// This runs into the test's limit on steps if each fault, write or read searches the whole history.
+// So don't give it a time limit, which would lift that.
 test "recoveries are no slower after a million writes" {
   var simulation = steady()
   for _ in 0..1_000_000 { simulation.history.begin_write(0) }
