@@ -266,8 +266,9 @@ test "recoveries are no slower after a million writes" {
     simulation.start_read(1)
     simulation.wait(4)
     expect simulation.trust.since == simulation.now - 3
-    expect answers(Journal.events.last_items(1)) == [:right(u32(tariff))]
   }
+
+  expect answers(Journal.events) == List.filled_by(20_000, at => Answer.right(u32(at + 1)))
 }
 
 // Rules 5 and 6 once more, from the words of NOTES.md, with no help from `history` or `trust`.
