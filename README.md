@@ -38,6 +38,7 @@ or a rival isn't beaten, it makes a label that beats them all. The other control
 | `start write TARIFF`, `start read C` | The same without waiting, so that operations overlap |
 | `traffic N` | Makes N writes, while the others read at random |
 | `wait TICKS` | Lets time pass |
+| `idle TICKS` | Lets time pass with no writes, while the others read at random |
 | `unplug C`, `plug C` | Takes a controller off the network, or puts it back |
 | `max-counter C` | Sets the counter that C holds to its maximum, and if C is the writer, its latest one too |
 | `scramble C` | Replaces all of a controller's memory |

@@ -32,6 +32,11 @@ test "bad input is refused before anything runs" with scenarios {
       stderr: "meters: line 2: there's no such controller (they're numbered from 0)\n",
     }
 
+    expect run_command("play -", input: "idle 0\nidle soon\n") == CommandResult {
+      exit_code: 2,
+      stderr: "meters: line 2: expected a count, which is a whole number from 0 to 2^56\n",
+    }
+
     expect run_command("play latin1")
       == CommandResult { exit_code: 2, stderr: "meters: the script isn't UTF-8\n" }
 

@@ -11,6 +11,7 @@ pub type Step =
   | finish(id: Size)  // Waits for that controller's operation.
   | traffic(writes: Size)
   | wait(ticks: Size)
+  | idle(ticks: Size)  // Nothing is written, while the others read at random.
   | unplug(id: Size)
   | plug(id: Size)
   | corrupt(Fault)
@@ -32,6 +33,7 @@ fn Player.perform(edit self, step: Step) {
     :finish(id) => if not @await_idle(id) { @simulation.note(:stuck(id)) }
     :traffic(writes) => @run_traffic(writes)
     :wait(ticks) => for _ in 0..ticks { @simulation.tick() }
+    :idle(ticks) => for _ in 0..ticks { @tick_with_reads() }
     :unplug(id) => @simulation.unplug(id)
     :plug(id) => @simulation.plug(id)
     :corrupt(fault) => @simulation.corrupt(fault, @rng.next())

@@ -84,6 +84,15 @@ test "a wait lets just that many ticks pass" {
   expect record(steady, [:unplug(1), :wait(7), :plug(1)]).ticks[..2] == [0, 7]
 }
 
+test "in an idle spell, just that many ticks pass, every reader reads and nothing is written" {
+  run = record(steady, [:plug(1), :idle(100), :plug(2)])
+  expect run.ticks[run.events.find(:plugged(2)) else panic("the script ends")] == 100
+  expect not run.events.any(event => event is :wrote(_))
+  for id in [1, 2] {
+    expect run.events.any(event => event is :answered(reading) and reading.reader == id)
+  }
+}
+
 test "the garbage that a fault leaves depends on the seed" {
   // With no writes, a reader can only come by a new tariff from garbage.
   steps: List<Step> = [:corrupt(:scramble(1)), :unplug(0), :start_read(2)]

@@ -40,6 +40,7 @@ fn parse_instruction(words: [Str], controllers: ClusterSize) -> List<Step> {
     ["start", "read", id] => [:start_read(parse_reader(id, controllers))]
     ["traffic", writes] => [:traffic(parse_count(writes))]
     ["wait", ticks] => [:wait(parse_count(ticks))]
+    ["idle", ticks] => [:idle(parse_count(ticks))]
     ["unplug", id] => [:unplug(parse_controller(id, controllers))]
     ["plug", id] => [:plug(parse_controller(id, controllers))]
     ["max-counter", id] => [:corrupt(:max_counter(parse_controller(id, controllers)))]

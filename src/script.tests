@@ -5,6 +5,7 @@ test "each instruction becomes its steps" {
     == [:start_write(4294967295), :start_read(1)]
   expect parse("traffic 9\nwait 0\nunplug 0\nplug 2", 3)
     == [:traffic(9), :wait(0), :unplug(0), :plug(2)]
+  expect parse("idle 0\nidle 300", 3) == [:idle(0), :idle(300)]
   expect parse("max-counter 1\nscramble 0\ngarble 8", 3)
     == [:corrupt(:max_counter(1)), :corrupt(:scramble(0)), :corrupt(:garble(8))]
 }
@@ -16,7 +17,7 @@ test "a mistake is reported with its line" {
     problem: :bad_tariff,
   }
 
-  expect parse("wait -1", 3) fails Mistake { line: 1, problem: :bad_count }
+  expect parse(each("wait -1", "idle -1"), 3) fails Mistake { line: 1, problem: :bad_count }
   expect parse(each("read 3", "plug -1"), 3) fails Mistake { line: 1, problem: :bad_controller }
   expect parse("read 0", 3) fails Mistake { line: 1, problem: :writer_reads }
 }

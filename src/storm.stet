@@ -10,9 +10,10 @@ pub data Storm {
   scramble: Size = 2,      // how many controllers have their memory scrambled
   max_counters: Size = 2,  // how many have their counters set to the maximum
   garble: Size = 4,        // the most queued messages that are garbled
+  idle: Size = 0,          // how many ticks pass after the faults, with reads but no writes
 }
 
-pub Storm is cli.Cli
+pub Storm is cli.Cli { idle as "--idle TICKS" }
 
 // Returns none if the storm names more controllers than there are.
 pub fn Storm.steps(self, controllers: ClusterSize, seed: u64) -> List<Step>? {
@@ -25,6 +26,7 @@ pub fn Storm.steps(self, controllers: ClusterSize, seed: u64) -> List<Step>? {
   for id in rng.sample(ids, @scramble) { steps.push(:corrupt(:scramble(id))) }
   for id in rng.sample(ids, @max_counters) { steps.push(:corrupt(:max_counter(id))) }
   if @garble > 0 { steps.push(:corrupt(:garble(@garble))) }
+  if @idle > 0 { steps.push(:idle(@idle)) }
   steps.push(:traffic(@after))
   steps
 }

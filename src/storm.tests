@@ -12,3 +12,8 @@ test "a storm fills as many different controllers' counters as it's told to" (se
   expect steps.size == 6
   for id in 0..3 { expect steps.has(:corrupt(:max_counter(id))) }
 }
+
+test "a storm's quiet spell comes between the faults and the writes that follow" {
+  steps = Storm { idle: 200 }.steps(3, 1) else panic("it fits")
+  expect steps.last_items(3) == [:corrupt(:garble(4)), :idle(200), :traffic(6)]
+}
