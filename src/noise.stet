@@ -5,6 +5,7 @@
 import random
 import ./controller { Controller, Message, Role }
 import ./labels { Label, capacity }
+import ./memo { Memo, Note }
 import ./reader { Reader }
 import ./register { Entry, Tariff }
 import ./rounds { Reply, Round }
@@ -56,6 +57,11 @@ fn Noise.issuer(edit self) -> Issuer {
   issuer
 }
 
+fn Noise.memo(edit self) -> Memo {
+  note: Note = if @one_in(2) { :asked(@tariff()) } else { :written(@entry()) }
+  Memo { note, checksum: @rng.next() }
+}
+
 // Replaces all of a controller's memory. Only its role and the cluster's size are left, since those
 // are part of its firmware.
 pub fn Noise.controller(edit self, real: Controller) -> Controller {
@@ -67,7 +73,7 @@ pub fn Noise.controller(edit self, real: Controller) -> Controller {
     replies: real.round().replies.map(_ => if @one_in(2) { some(@entry()) } else { none }),
   }
 
-  role: Role = match real.role {
+  var role: Role = match real.role {
     :writer(_) => :writer(Writer {
       round,
       phase: match @rng.below(3) {
@@ -87,7 +93,10 @@ pub fn Noise.controller(edit self, real: Controller) -> Controller {
     })
   }
 
-  Controller { held: @entry(), role }
+  // The memo is drawn last, so that it has no effect on a run without patrols.
+  held = @entry()
+  if edit role is :writer(scrambled) { scrambled.memo = @memo() }
+  Controller { held, role }
 }
 
 // Half of the time the tag survives, so that a garbled reply can be counted in a real quorum.

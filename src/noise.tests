@@ -51,6 +51,17 @@ test "a scramble reaches the writer's latest version, all of its record, and eac
   expect are_garbage(writers.filter_map(role => if role.phase is :storing(e) { e } else { none }))
 }
 
+test "a scramble reaches the writer's memo and each bit of its checksum, and is noticed" {
+  memos = scrambled(0).filter_map(victim => if victim.role is :writer(w) { w.memo } else { none })
+  expect varies(memos.filter_map(kept => if kept.note is :asked(t) { t } else { none }))
+  expect are_garbage(memos.filter_map(kept => if kept.note is :written(e) { e } else { none }))
+  for bit in 0..64 {
+    expect 70 <= memos.count(kept => ((kept.checksum >> bit) & 1) == 1) <= 130
+  }
+
+  expect memos.size == 200 and memos.all(kept => kept.tariff() is none)
+}
+
 test "a scramble leaves a reader in any phase" {
   phases = scrambled(1).filter_map(victim => if victim.role is :reader(r) { r.phase } else { none })
   expect phases.has(:idle) and phases.has(:collecting)

@@ -2,12 +2,19 @@
 // it. If a controller turns that down for a rival, the writer beats the rival too, and stores
 // again.
 import ./labels
+import ./memo { Memo }
 import ./register { Entry, Tariff }
 import ./rounds { Progress, Reply, Request, Round }
 import ./versions { Issuer }
 
 pub type Phase = idle | collecting(Tariff) | storing(Entry)
-pub data Writer { round: Round, phase: Phase = :idle, issuer: Issuer = Issuer {} }
+
+pub data Writer {
+  round: Round,
+  phase: Phase = :idle,
+  issuer: Issuer = Issuer {},
+  memo: Memo = memo.factory,
+}
 
 // The tariff that the writer is working on.
 pub spec fn Phase.tariff(self) -> Tariff? {
@@ -21,7 +28,9 @@ pub spec fn Phase.tariff(self) -> Tariff? {
 pub fn Writer.start(edit self, tariff: Tariff) {
   claim @phase == :collecting(tariff) and @round.is_fresh_after(old @round)
   claim @issuer == old @issuer
+  claim @memo.tariff() == tariff
 
+  @memo = Memo(:asked(tariff))
   @phase = :collecting(tariff)
   @round.restart()
 }
@@ -81,6 +90,15 @@ pub fn Writer.receive(edit self, sender: Size, reply: Reply) -> Progress {
     any answer in heard.answers() { answer != entry }
   }
 
+  // No reply changes the tariff in its memo, or brings back one that was lost. The memo only takes
+  // the entry of a write that's done, and then just if that has the tariff that was asked for.
+  claim @memo.tariff() == (old @memo).tariff()
+  claim if result is :finished(:written(entry)) and entry.tariff == (old @memo).tariff() {
+    @memo.last_entry() == entry
+  } else {
+    @memo == old @memo
+  }
+
   // A new round keeps nothing of the old one. Otherwise, this reply is all that's added.
   claim if result == :new_round {
     @round.is_fresh_after(old @round)
@@ -98,6 +116,9 @@ pub fn Writer.receive(edit self, sender: Size, reply: Reply) -> Progress {
     :storing(entry) => {
       if quorum.any(answer => answer != entry) { return @store(entry.tariff, quorum) }
       @phase = :idle
+
+      // An operation that nobody asked for mustn't give garbage a good checksum.
+      if entry.tariff == @memo.tariff() { @memo = Memo(:written(entry)) }
       :finished(:written(entry))
     }
   }

@@ -95,3 +95,32 @@ test "a write beats the writer's last version and its record, though no reply sh
   offered = writer.offer()
   expect offered.tariff == 25 and offered.version.beats(last) and offered.version.beats(rival)
 }
+
+// Answers the open operation from two controllers that take whatever they're offered.
+fn Writer.finish(edit self) -> Entry {
+  for sender in [0, 1] { _ = @hear(sender, factory_entry) }
+  offered = @offer()
+  for sender in [0, 1] { _ = @hear(sender, offered) }
+  expect @phase == :idle
+  offered
+}
+
+test "the writer remembers its last finished write" {
+  expect Writer { round: Round(3) }.memo.last_entry() == factory_entry
+
+  var writer = writing(25)
+  expect writer.memo.last_entry() is none
+  written = writer.finish()
+  expect writer.memo.last_entry() == written
+}
+
+test "a lost tariff comes back with a write, and not with an operation that nobody asked for" {
+  lost = Memo { note: :asked(each(99, 25)), checksum: 7 }
+  var writer = Writer { round: Round(3), phase: :collecting(99), memo: lost }
+  _ = writer.finish()
+  expect writer.memo.tariff() is none and writer.memo.last_entry() is none
+
+  writer.start(30)
+  written = writer.finish()
+  expect written.tariff == 30 and writer.memo.last_entry() == written
+}
