@@ -83,6 +83,19 @@ pub fn Controller.request(self) -> Message? {
   :request(@round().tag, try request)
 }
 
+// A patrol's request, which goes to every controller once. It opens no round and changes nothing,
+// so it uses up no version. Its replies have the last round's tag, and can't count in the next.
+pub fn Controller.patrol(self) -> Message? {
+  claim if @role is :writer(role) and role.phase == :idle and role.memo.last_entry() is some(last) {
+    result == :request(@round().tag, :store(last))
+  } else {
+    result is none
+  }
+
+  :writer(role) = @role else return none
+  :request(role.round.tag, :store(try role.last_entry()))
+}
+
 pub spec fn Message.carries(self, entry: Entry) -> Bool {
   self is :request(_, :store(offered)) and offered == entry
     or self is :reply(reply) and reply.held == entry

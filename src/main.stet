@@ -17,6 +17,7 @@ data Options {
   seed: u64 = 1,                 // the same seed gives the same run
   loss: LossPercent = 10,        // the percentage of messages that are lost
   delay: Delay = 5,              // the most ticks that a message takes
+  patrol: Size = 0,              // the ticks between the writer's patrols, or 0 for none
   quiet: Bool,                   // print only the summary
   command: Command,
 }
@@ -26,7 +27,10 @@ type Command =
   | play(script: cli.FileOrDash)  // follow a script, or standard input for -
 
 Options is cli.Cli {
-  controllers as "-n --controllers", quiet as "-q --quiet", command as "COMMAND"
+  controllers as "-n --controllers",
+  patrol as "--patrol TICKS",
+  quiet as "-q --quiet",
+  command as "COMMAND"
 }
 
 type BadInput { message: Text }
@@ -66,7 +70,13 @@ fn main() -> u8 {
   }
 
   conditions = Conditions { max_delay: options.delay, loss: options.loss }
-  setup = Setup { controllers: options.controllers, conditions, seed: options.seed }
+  setup = Setup {
+    controllers: options.controllers,
+    conditions,
+    seed: options.seed,
+    patrol: options.patrol,
+  }
+
   var output = Report(not options.quiet)
   with Journal = edit output { scenario.play(setup, steps) }
   conclude(output)

@@ -40,7 +40,7 @@ test "bad input is refused before anything runs" with scenarios {
     expect run_command("play latin1")
       == CommandResult { exit_code: 2, stderr: "meters: the script isn't UTF-8\n" }
 
-    for option in ["-n 1", "-n 16", "--loss 100", "--delay 0", "--delay 1001"] {
+    for option in ["-n 1", "-n 16", "--loss 100", "--delay 0", "--delay 1001", "--patrol -1"] {
       expect run_command("play script {option}").exit_code == 2
     }
   })
@@ -174,5 +174,14 @@ test "the example does what its comments say" with scenarios {
       "   162  wrote 40 as L2.1",
       "   175  controller 2 read 40 (began at 162)",
     ]
+  })
+}
+
+test "the timeline says when the writer has lost its tariff" with scenarios {
+  with_tool(() => {
+    timeline = run_command("{steady} play - --patrol 50", input: "scramble 0\nwait 200").stdout
+    expect timeline.lines().filter(line => line.contains("lost"))
+      == ["    50  the writer has lost its tariff, and needs a new write"]
+    expect not run_command("{steady} play -", input: "scramble 0\nwait 200").stdout.contains("lost")
   })
 }

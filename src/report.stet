@@ -55,7 +55,8 @@ pub Report is Journal {
       }
       :trusted => @end_outage("trustworthy again at tick {tick}")
       :ended(some(doubt)) => @end_outage("NOT trustworthy yet, since {explain(doubt)}")
-      :ended(none) | :strayed(_) | :stuck(_) | :skipped(_) | :unplugged(_) | :plugged(_) => {}
+      :ended(none) | :lost_tariff | :strayed(_) => {}
+      :stuck(_) | :skipped(_) | :unplugged(_) | :plugged(_) => {}
     }
   }
 }
@@ -107,6 +108,7 @@ fn describe(event: Event) -> Text {
       "{version_name(before)} {why}, so the writer makes label L{after.label.id}"
     }
     :wrote(entry) => "wrote {entry.tariff} as {version_name(entry.version)}"
+    :lost_tariff => "the writer has lost its tariff, and needs a new write"
     :answered(reading) => describe_reading(reading)
     :corrupted(:max_counter(id)) => "FAULT: controller {id}'s counter is set to its maximum"
     :corrupted(:scramble(id)) => "FAULT: controller {id}'s memory is scrambled"

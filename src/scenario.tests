@@ -1,5 +1,5 @@
 import ./events { Answer, Event, Journal }
-import ./helpers { Recorder, answers }
+import ./helpers { Recorder, answers, entry }
 import ./network { Conditions }
 import ./rounds
 
@@ -45,7 +45,7 @@ test "a write waits for a majority, and ends when there's one again" (seed: u64)
     :start_read(2),
   ])
   expect events[2..5] == [:stuck(0), :skipped(0), :plugged(2)]
-  expect events[5] is :wrote(entry) and entry.tariff == 25
+  expect events[5] is :wrote(written) and written.tariff == 25
   expect answers(events) == [:right(25)]
 }
 
@@ -60,7 +60,7 @@ test "traffic stops at a write that can't reach a majority" {
 // If the tariffs were all the same, no read could be told from an older one.
 test "traffic makes each tariff one more than the last, and wraps around" {
   events = events_of(cluster(3, 1), [:start_write(4_294_967_293), :traffic(4)])
-  expect events.filter_map(event => if event is :wrote(entry) { entry.tariff } else { none })
+  expect events.filter_map(event => if event is :wrote(done) { done.tariff } else { none })
     == [4_294_967_293, 4_294_967_294, 4_294_967_295, 0, 1]
 }
 
@@ -247,4 +247,55 @@ test "a controller can be away for 512 writes, and no more, before it causes dou
   ])
   expect_trusted_reads_right(events)
   expect events.any(event => event is :doubted(_)) == (writes > 512)
+}
+
+const patrolled = Setup { ..steady, patrol: 10 }
+
+// The ticks at which this event happened.
+fn Recorder.ticks_of(self, event: Event) -> List<Int> {
+  List.filled_by(@ticks.size, at => at).filter(at => @events[at] == event).map(at => @ticks[at])
+}
+
+test "a lost tariff is reported once for each scramble, at the first patrol missed while idle" (
+  seed: u64,
+) {
+  // A stray operation can't end until tick 25, when the writer is plugged in again.
+  run = record(Setup { ..patrolled, seed }, [
+    :unplug(0),
+    :corrupt(:scramble(0)),
+    :wait(25),
+    :plug(0),
+    :wait(75),
+    :corrupt(:scramble(1)),
+    :wait(100),
+    :corrupt(:scramble(0)),
+    :wait(100),
+  ])
+
+  strays = run.ticks_of(:strayed(0))
+  expect run.ticks_of(:lost_tariff) == [0, 200].map(scrambled_at => {
+    idle_at = strays.first_where(tick => scrambled_at < tick < scrambled_at + 100)
+    (idle_at else scrambled_at + 1).round_up(10)
+  })
+}
+
+test "no patrol begins or is missed after the script's last step" {
+  events =
+    events_of(patrolled, [:start_write(25), :corrupt(each(:garble(1), :scramble(0))), :wait(9)])
+  expect not events.has(:lost_tariff)
+
+  // This fault changes nothing but trust, so one patrol would be enough.
+  var steps: List<Step> = [:traffic(15), :wait(4), :corrupt(:max_counter(2))]
+  fault_at = record(steady, steps).ticks_of(:corrupted(:max_counter(2)))[0]
+  ticks = each(0, 1)
+  steps.push(:wait(ticks))
+  expect events_of(Setup { ..steady, patrol: fault_at + 1 }, steps).has(:trusted) == (ticks == 1)
+}
+
+test "with no rival, patrols use up no version" (seed: u64) {
+  setup = Setup { ..cluster(5, seed), patrol: each(1, 7) }
+  events = events_of(setup, [:start_write(25), :idle(300), :start_write(30)])
+  expect events.filter(event => event is not :answered(_))
+    == [:wrote(entry(1, [0], 1, 25)), :wrote(entry(1, [0], 2, 30)), :ended(none)]
+  expect answers(events).all(answer => answer is :right(_))
 }

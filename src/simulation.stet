@@ -11,7 +11,8 @@ import ./writer { Writer }
 import ./trust { Sighting, Snapshot, Trust }
 import ./versions { Version }
 
-pub data Setup { controllers: ClusterSize, conditions: Conditions, seed: u64 }
+// `patrol` is the number of ticks from one patrol to the next. With 0, there are none.
+pub data Setup { controllers: ClusterSize, conditions: Conditions, seed: u64, patrol: Size = 0 }
 
 // An operation that a controller was asked for, with the history's floor when it began.
 data Call { began_at: Int, floor: Size }
@@ -26,6 +27,9 @@ pub type Simulation {
   history: History,
   trust: Trust = Trust(),
   has_issued: Bool = false,
+  patrol_period: Size,
+  is_script_over: Bool = false,
+  has_reported_loss: Bool = false,  // Of the writer's tariff, since it was last scrambled.
 }
   // There's a single writer.
   claim every id, node in @nodes { (node.controller.role is :writer(_)) == (id == writer_id) }
@@ -47,6 +51,7 @@ pub fn Simulation.new(setup: Setup) -> Simulation {
     }),
     network: Network(setup.conditions, setup.seed),
     history: History(register.factory_entry.tariff),
+    patrol_period: setup.patrol,
   }
 }
 
@@ -59,6 +64,9 @@ pub fn Simulation.can_reach_majority(self, id: Size) -> Bool {
   plugged = List.filled_by(@size(), other => @network.is_plugged(other))
   plugged[id] and 2 * plugged.count(is_plugged => is_plugged) > @size()
 }
+
+fn Simulation.is_patrolling(self) -> Bool { @patrol_period > 0 and not @is_script_over }
+pub fn Simulation.stop_patrols(edit self) { @is_script_over = true }
 
 pub fn Simulation.note(self, event: events.Event) { Journal.note(@now, event) }
 
@@ -93,6 +101,7 @@ pub fn Simulation.corrupt(edit self, fault: Fault, seed: u64) {
     :scramble(id) => {
       @nodes[id].controller = noise.controller(@nodes[id].controller)
       @nodes[id].call = none  // It has forgotten what it was asked to do.
+      if id == writer_id { @has_reported_loss = false }
     }
     :garble(limit) => {
       noise.rng.shuffle(edit @network.queue)
@@ -167,8 +176,26 @@ pub fn Simulation.tick(edit self) {
     if @now - @nodes[id].sent_at >= @round_trip() { @broadcast(id) }
   }
 
+  if @is_patrolling() and @now % @patrol_period == 0 and not @is_busy(writer_id) { @patrol() }
+
   // Apart from a fault, only a new version can end a trusted period.
   if replace(edit @has_issued, false) or @trust.since is none { @review_trust() }
+}
+
+fn Simulation.patrol(edit self) {
+  request = @nodes[writer_id].controller.patrol() else {
+    if not replace(edit @has_reported_loss, true) { @note(:lost_tariff) }
+    return
+  }
+
+  for recipient in 0..@size() { @network.send(@now, writer_id, recipient, request) }
+
+  // The first patrol since a fault stands in for a write, unless there has been one.
+  entry = request.entry() else panic("a patrol is always a store")
+  if @trust.sound.last() != entry {
+    @trust.note_issued(entry)
+    @has_issued = true
+  }
 }
 
 // Whether any controller or queued message has this entry.

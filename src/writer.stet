@@ -43,6 +43,12 @@ pub fn Writer.request(self) -> Request? {
   }
 }
 
+// The entry that a patrol asks everyone to store. There's none while the writer is busy, or once it
+// has lost its tariff.
+pub fn Writer.last_entry(self) -> Entry? {
+  if @phase == :idle { @memo.last_entry() } else { none }
+}
+
 pub fn Writer.receive(edit self, sender: Size, reply: Reply) -> Progress {
   require sender < @round.replies.size
 
