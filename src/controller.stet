@@ -40,6 +40,12 @@ pub fn Controller.start_read(edit self) {
   if edit @role is :reader(role) { role.start() }
 }
 
+// With patrols on, this follows each reply that led to nothing else. Returns whether a repair
+// began.
+pub fn Controller.start_repair(edit self, shown: Entry) -> Bool {
+  if edit @role is :writer(role) { role.start_repair(shown) } else { false }
+}
+
 pub fn Controller.round(self) -> read Round {
   match @role {
     :writer(role) => role.round

@@ -22,6 +22,8 @@ pub type Event =
   | strayed(id: Size)  // It finished an operation that only its scrambled memory asked for.
   | relabeled(before: Version, after: Version)
   | wrote(Entry)
+  | rival_reported(by: Size, rival: Version)  // So the writer starts a repair.
+  | repaired(Entry)
   | lost_tariff  // The writer has missed a patrol, since its memo is scrambled.
   | answered(Reading)
   | trusted         // Reads that begin from now on are trustworthy.

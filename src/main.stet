@@ -77,7 +77,7 @@ fn main() -> u8 {
     patrol: options.patrol,
   }
 
-  var output = Report(not options.quiet)
+  var output = Report(not options.quiet, shows_repairs: options.patrol > 0)
   with Journal = edit output { scenario.play(setup, steps) }
   conclude(output)
 }

@@ -2,8 +2,8 @@
 import random
 import ./controller { Message }
 
-// A round takes at least two ticks, so a tag isn't used again until long after a message's last
-// tick.
+// A round takes at least two ticks, unless it's a repair's that a write cuts short. So a tag isn't
+// used again until long after a message's last tick.
 pub type Delay = Int where 1 <= it <= 1000
 pub type LossPercent = Int where 0 <= it <= 99
 pub data Conditions { max_delay: Delay, loss: LossPercent }

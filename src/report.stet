@@ -15,12 +15,14 @@ fn Tally.add(edit self, answer: Answer) {
 
 fn Tally.summary(self) -> Text { "{@right} right, {@uncertain} uncertain, {@wrong} wrong" }
 
-// A period in which reads aren't trustworthy, with the number of writes that were done before it.
-type Outage { began_at: Int, writes_before: Int }
+// A period in which reads aren't trustworthy, with how many writes and repairs came before it.
+type Outage { began_at: Int, writes_before: Int, repairs_before: Int }
 
 pub type Report {
   shows_timeline: Bool,
+  shows_repairs: Bool,
   writes: Int = 0,
+  repairs: Int = 0,
   new_labels: Int = 0,
   trusted_reads: Tally = Tally {},
   other_reads: Tally = Tally {},
@@ -28,10 +30,10 @@ pub type Report {
   past_outages: List<Text> = [],
 }
 
-pub fn Report.new(shows_timeline: Bool) -> Report {
+pub fn Report.new(shows_timeline: Bool, shows_repairs: Bool = false) -> Report {
   claim not result.has_broken_trust()
 
-  Report { shows_timeline }
+  Report { shows_timeline, shows_repairs }
 }
 
 pub Report is Journal {
@@ -47,15 +49,17 @@ pub Report is Journal {
     match event {
       :relabeled(_, _) => @new_labels += 1
       :wrote(_) => @writes += 1
+      :repaired(_) => @repairs += 1
       :answered(reading) if reading.was_trusted => @trusted_reads.add(reading.answer)
       :answered(reading) => @other_reads.add(reading.answer)
       :corrupted(:garble(0)) => {}
       :corrupted(_) | :doubted(_) => {
-        @outage = @outage else Outage { began_at: tick, writes_before: @writes }
+        @outage = @outage
+          else Outage { began_at: tick, writes_before: @writes, repairs_before: @repairs }
       }
       :trusted => @end_outage("trustworthy again at tick {tick}")
       :ended(some(doubt)) => @end_outage("NOT trustworthy yet, since {explain(doubt)}")
-      :ended(none) | :lost_tariff | :strayed(_) => {}
+      :ended(none) | :rival_reported(_, _) | :lost_tariff | :strayed(_) => {}
       :stuck(_) | :skipped(_) | :unplugged(_) | :plugged(_) => {}
     }
   }
@@ -64,7 +68,9 @@ pub Report is Journal {
 fn Report.end_outage(edit self, ending: Str) {
   outage = @outage.take() else panic("trust is only lost by a fault or a doubt")
   writes = (@writes - outage.writes_before).with_noun("write", "writes")
-  @past_outages.push("In doubt from tick {outage.began_at}, and after {writes}, {ending}")
+  repairs = (@repairs - outage.repairs_before).with_noun("repair", "repairs")
+  done = if @shows_repairs { "{writes} and {repairs}" } else { writes }
+  @past_outages.push("In doubt from tick {outage.began_at}, and after {done}, {ending}")
 }
 
 // This would be a bug in the controllers' rules, or in how trust is decided.
@@ -73,6 +79,7 @@ pub fn Report.has_broken_trust(self) -> Bool { @trusted_reads.uncertain + @trust
 pub fn Report.print_summary(self) {
   if @shows_timeline { Console.print("") }
   Console.print("Writes: {@writes}, with {@new_labels.with_noun("new label", "new labels")}")
+  if @shows_repairs { Console.print("Repairs: {@repairs}") }
   Console.print("Reads while trustworthy: {@trusted_reads.summary()}")
   if @past_outages.is_empty() { return }
   Console.print("Reads while in doubt: {@other_reads.summary()}")
@@ -108,6 +115,9 @@ fn describe(event: Event) -> Text {
       "{version_name(before)} {why}, so the writer makes label L{after.label.id}"
     }
     :wrote(entry) => "wrote {entry.tariff} as {version_name(entry.version)}"
+    :rival_reported(id, rival) =>
+      "controller {id} reports rival {version_name(rival)}, so the writer starts a repair"
+    :repaired(entry) => "repaired {entry.tariff} as {version_name(entry.version)}"
     :lost_tariff => "the writer has lost its tariff, and needs a new write"
     :answered(reading) => describe_reading(reading)
     :corrupted(:max_counter(id)) => "FAULT: controller {id}'s counter is set to its maximum"

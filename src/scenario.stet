@@ -23,6 +23,7 @@ pub fn play(setup: Setup, steps: [Step]) {
   var player = Player { simulation: Simulation(setup), rng: random.stream(setup.seed, 1) }
   for step in steps { player.perform(step) }
   player.simulation.stop_patrols()
+  player.finish_repair()
   for id in 0..setup.controllers { player.perform(:finish(id)) }
   player.simulation.end()
 }
@@ -45,6 +46,14 @@ fn Player.perform(edit self, step: Step) {
 fn Player.await_idle(edit self, id: Size) -> Bool {
   while @simulation.is_busy(id) and @simulation.can_reach_majority(id) { @simulation.tick() }
   not @simulation.is_busy(id)
+}
+
+// No step waits for a repair, but the end of the run does, as it would for a write.
+fn Player.finish_repair(edit self) {
+  while @simulation.is_repairing(writer_id) {
+    if not @simulation.can_reach_majority(writer_id) { return @simulation.note(:stuck(writer_id)) }
+    @simulation.tick()
+  }
 }
 
 // A controller does one operation at a time.

@@ -1,6 +1,7 @@
 import ./events { Answer, Event, Journal }
 import ./helpers { Recorder, answers, entry }
 import ./network { Conditions }
+import ./register
 import ./rounds
 
 fn record(setup: Setup, steps: [Step]) -> Recorder {
@@ -298,4 +299,50 @@ test "with no rival, patrols use up no version" (seed: u64) {
   expect events.filter(event => event is not :answered(_))
     == [:wrote(entry(1, [0], 1, 25)), :wrote(entry(1, [0], 2, 30)), :ended(none)]
   expect answers(events).all(answer => answer is :right(_))
+}
+
+// A reply to the patrol at tick 10 shows a rival, and the repair takes from tick 12 to tick 16.
+const into_repair: List<Step> = [:start_write(25), :finish(0), :corrupt(:max_counter(2)), :wait(8)]
+
+fn repairs(events: [Event]) -> List<register.Entry> {
+  events.filter_map(event => if event is :repaired(repaired) { repaired } else { none })
+}
+
+test "no step waits for a repair" {
+  step: Step = each(:finish(0), :start_write(30), :start_read(1), :traffic(0), :idle(0))
+  run = record(patrolled, into_repair + [step, :plug(1)])
+  expect run.ticks_of(:plugged(1)) == [12]
+}
+
+test "a write drops an open repair at any point, and takes no longer for it" {
+  ticks = each(0..4)
+  run = record(patrolled, into_repair + [:wait(ticks), :start_write(30), :wait(50), :start_read(1)])
+  expect repairs(run.events).is_empty()
+  written = run.events.find_last_where(event => event is :wrote(_)) else panic("it wrote")
+  expect run.ticks[written] == 16 + ticks
+  expect answers(run.events) == [:right(30)] and run.events.last() == :ended(none)
+}
+
+test "traffic goes on while the writer would be repairing" (seed: u64) {
+  var steps = copy into_repair
+  for _ in 0..5 { steps += [:corrupt(:max_counter(2)), :traffic(1)] }
+  events = events_of(Setup { ..patrolled, seed }, steps)
+  expect events.count(event => event is :wrote(_)) == 6
+}
+
+test "no repair begins after the script's last step" {
+  events = events_of(patrolled, [:corrupt(:max_counter(2)), :wait(each(10, 11))])
+  expect events == [:corrupted(:max_counter(2)), :ended(:leftover(:controller(2)))]
+}
+
+test "a repair that's open at the end, and has no majority, is left waiting" {
+  events = events_of(patrolled, into_repair + [:unplug(0)])
+  expect events.last_items(2) == [:stuck(0), :ended(:leftover(:controller(2)))]
+}
+
+test "a scramble makes the writer forget its repair" (seed: u64) {
+  steps = into_repair + [:wait(each(0..4)), :corrupt(:scramble(0)), :wait(100)]
+  events = events_of(Setup { ..patrolled, seed }, steps)
+  expect events.count(event => event is :rival_reported(_, _)) == 1
+  expect repairs(events).is_empty() and events.has(:lost_tariff)
 }

@@ -14,8 +14,9 @@ import ./versions { Version }
 // `patrol` is the number of ticks from one patrol to the next. With 0, there are none.
 pub data Setup { controllers: ClusterSize, conditions: Conditions, seed: u64, patrol: Size = 0 }
 
-// An operation that a controller was asked for, with the history's floor when it began.
-data Call { began_at: Int, floor: Size }
+// An operation that a controller was asked for, or a repair, with the history's floor when it
+// began.
+data Call { began_at: Int, floor: Size, is_repair: Bool }
 
 // A controller, with what the simulator keeps about it.
 data Node { controller: Controller, call: Call? = none, sent_at: Int = 0 }
@@ -58,7 +59,11 @@ pub fn Simulation.new(setup: Setup) -> Simulation {
 pub fn Simulation.size(self) -> Size { @nodes.size }
 pub fn Simulation.round_trip(self) -> Int { @network.round_trip() }
 pub fn Simulation.latest_tariff(self) -> Tariff { @history.latest() }
-pub fn Simulation.is_busy(self, id: Size) -> Bool { @nodes[id].controller.request() is not none }
+fn Simulation.is_idle(self, id: Size) -> Bool { @nodes[id].controller.request() is none }
+pub fn Simulation.is_repairing(self, id: Size) -> Bool { @nodes[id].call?.is_repair == true }
+
+// Whether a new operation would have to wait. A repair holds nothing up, since a write replaces it.
+pub fn Simulation.is_busy(self, id: Size) -> Bool { not @is_idle(id) and not @is_repairing(id) }
 
 pub fn Simulation.can_reach_majority(self, id: Size) -> Bool {
   plugged = List.filled_by(@size(), other => @network.is_plugged(other))
@@ -139,10 +144,10 @@ pub fn Simulation.start_read(edit self, id: Size) {
   @begin_call(id)
 }
 
-fn Simulation.begin_call(edit self, id: Size) {
-  claim @nodes[id].call == Call { began_at: @now, floor: @history.floor }
+fn Simulation.begin_call(edit self, id: Size, is_repair: Bool = false) {
+  claim @nodes[id].call == Call { began_at: @now, floor: @history.floor, is_repair }
 
-  @nodes[id].call = Call { began_at: @now, floor: @history.floor }
+  @nodes[id].call = Call { began_at: @now, floor: @history.floor, is_repair }
   @broadcast(id)
 }
 
@@ -176,7 +181,7 @@ pub fn Simulation.tick(edit self) {
     if @now - @nodes[id].sent_at >= @round_trip() { @broadcast(id) }
   }
 
-  if @is_patrolling() and @now % @patrol_period == 0 and not @is_busy(writer_id) { @patrol() }
+  if @is_patrolling() and @now % @patrol_period == 0 and @is_idle(writer_id) { @patrol() }
 
   // Apart from a fault, only a new version can end a trusted period.
   if replace(edit @has_issued, false) or @trust.since is none { @review_trust() }
@@ -261,7 +266,7 @@ fn Simulation.snapshot(self) -> Snapshot {
   }
 
   held = @nodes.map(node => node.controller.held)
-  Snapshot { sightings, held, is_writing: @is_busy(writer_id) }
+  Snapshot { sightings, held, is_writing: not @is_idle(writer_id) }
 }
 
 // Lets the last messages arrive, and says whether any doubt is left.
@@ -288,7 +293,9 @@ fn Simulation.hand_over(edit self, envelope: Envelope) {
   id = envelope.recipient
   before = @writer().issuer.latest
   match @nodes[id].controller.receive(envelope.sender, envelope.message) {
-    :nothing => {}
+    :nothing => if @is_patrolling() and envelope.message is :reply(reply) {
+      @repair_if_rival(id, envelope.sender, reply.held)
+    }
     :answer(reply) => @network.send(@now, id, envelope.sender, reply)
     :broadcast => {
       if id == writer_id { @note_issued(before) }
@@ -296,6 +303,13 @@ fn Simulation.hand_over(edit self, envelope: Envelope) {
     }
     :finished(outcome) => @finish_call(id, outcome)
   }
+}
+
+// The history doesn't hear of a repair, since its tariff is that of the last write, which is done.
+fn Simulation.repair_if_rival(edit self, id: Size, reporter: Size, shown: Entry) {
+  if not @nodes[id].controller.start_repair(shown) { return }
+  @note(:rival_reported(reporter, shown.version))
+  @begin_call(id, is_repair: true)
 }
 
 fn Simulation.note_issued(edit self, before: Version) {
@@ -308,6 +322,7 @@ fn Simulation.note_issued(edit self, before: Version) {
 fn Simulation.finish_call(edit self, id: Size, outcome: Outcome) {
   call = @nodes[id].call.take() else return @note(:strayed(id))
   answer: Answer = match outcome {
+    :written(entry) if call.is_repair => return @note(:repaired(entry))
     :written(entry) => {
       @history.finish_write()
       return @note(:wrote(entry))

@@ -205,7 +205,7 @@ test "a patrol goes to everyone once, at each multiple of the period, and leaves
     simulation.tick()
     everyone = List.filled_by(3, id => (id, register.factory_entry))
     expect simulation.stores() == if now % 10 == 0 { everyone } else { [] }
-    expect not simulation.is_busy(writer_id)
+    expect simulation.is_idle(writer_id)
   }
 
   expect simulation.nodes.map(node => node.controller.held) == before.map(n => n.controller.held)

@@ -14,9 +14,9 @@ pub type Doubt =
   | leftover(Place)  // An entry there is one that later versions aren't sure to beat.
   | late_replies     // Replies from before the fault may be on their way, with tags that now match.
 
-// `sound` has the entries that were made for real writes or sent in a patrol since the last fault,
-// and that every later one has beaten. So among themselves, they're in the order that they were
-// made.
+// `sound` has the entries that were made for real writes or repairs, or sent in a patrol, since the
+// last fault, and that every later one has beaten. So among themselves, they're in the order that
+// they were made.
 pub type Trust {
   pub readonly since: Int? = 0,
   pub readonly sound: List<Entry> = [register.factory_entry],

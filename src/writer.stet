@@ -25,6 +25,7 @@ pub spec fn Phase.tariff(self) -> Tariff? {
   }
 }
 
+// If a repair is open, this drops it.
 pub fn Writer.start(edit self, tariff: Tariff) {
   claim @phase == :collecting(tariff) and @round.is_fresh_after(old @round)
   claim @issuer == old @issuer
@@ -47,6 +48,30 @@ pub fn Writer.request(self) -> Request? {
 // has lost its tariff.
 pub fn Writer.last_entry(self) -> Entry? {
   if @phase == :idle { @memo.last_entry() } else { none }
+}
+
+// Begins to write its last tariff again, if a reply has shown it a rival while it's idle. From here
+// on, a repair is like any other write.
+pub fn Writer.start_repair(edit self, shown: Entry) -> Bool {
+  claim result
+    == (old @phase == :idle
+      and (old @memo).last_entry() is some(last)
+      and shown != last
+      and not last.version.beats(shown.version))
+
+  // The tariff is the one that it was asked for, whatever was shown.
+  claim @memo == old @memo and @issuer == old @issuer
+  claim if result {
+    @phase is :collecting(tariff) and tariff == @memo.tariff() and @round.is_fresh_after(old @round)
+  } else {
+    identical(self, old self)
+  }
+
+  last = @last_entry() else return false
+  if last.covers(shown) { return false }
+  @phase = :collecting(last.tariff)
+  @round.restart()
+  true
 }
 
 pub fn Writer.receive(edit self, sender: Size, reply: Reply) -> Progress {

@@ -124,3 +124,32 @@ test "a lost tariff comes back with a write, and not with an operation that nobo
   written = writer.finish()
   expect written.tariff == 30 and writer.memo.last_entry() == written
 }
+
+test "an idle writer repairs, with its own tariff, just what its last entry doesn't cover" {
+  (shown, is_rival) = each(
+    (entry(1, [0], 1, 25), false),
+    (entry(1, [0], 0, 99), false),
+    (entry(0, [7], 15, 99), false),
+    (entry(1, [0], 1, 99), true),
+    (entry(1, [0], 2, 25), true),
+    (entry(7, [1], 0, 99), true),
+    (entry(7, [8], 0, 99), true),
+  )
+
+  var writer = writing(25)
+  expect not writer.start_repair(shown)
+  last = writer.finish()
+  expect writer.hear(2, shown) == :waiting
+  expect writer.start_repair(shown) == is_rival
+  if not is_rival { return }
+
+  expect writer.last_entry() is none and not writer.start_repair(shown)
+  repaired = writer.finish()
+  expect repaired.tariff == 25 and writer.last_entry() == repaired
+  expect repaired.version.beats(shown.version) and repaired.version.beats(last.version)
+}
+
+test "a writer that has lost its tariff starts no repair" {
+  var writer = Writer { round: Round(3), memo: Memo { ..memo.factory, checksum: 7 } }
+  expect not writer.start_repair(entry(7, [1], 0, 99))
+}
