@@ -91,6 +91,8 @@ fn version_name(version: Version) -> Text { "L{version.label.id}.{version.counte
 fn explain(doubt: Doubt) -> Text {
   match doubt {
     :needs_write => "a new write has to finish first"
+    :needs_patrol => "a patrol, a repair or a write has to come first"
+    :needs_repair => "the repair, or a write in its place, has to finish first"
     :leftover(:controller(id)) => "controller {id} has a leftover version"
     :leftover(:network) => "a queued message has a leftover version"
     :late_replies => "replies from before the fault may still arrive"

@@ -39,6 +39,8 @@ test "the timeline says why the writer makes a label" {
 test "the timeline says why reads aren't trustworthy" {
   (doubt, why) = each(
     (Doubt.needs_write, "a new write has to finish first"),
+    (:needs_patrol, "a patrol, a repair or a write has to come first"),
+    (:needs_repair, "the repair, or a write in its place, has to finish first"),
     (:leftover(:controller(2)), "controller 2 has a leftover version"),
     (:leftover(:network), "a queued message has a leftover version"),
     (:late_replies, "replies from before the fault may still arrive"),

@@ -346,3 +346,12 @@ test "a scramble makes the writer forget its repair" (seed: u64) {
   expect events.count(event => event is :rival_reported(_, _)) == 1
   expect repairs(events).is_empty() and events.has(:lost_tariff)
 }
+
+test "a run that ends in doubt asks for a new write only if nothing less would do" {
+  fault = Step.corrupt(:max_counter(1))
+  expect events_of(steady, [fault]).last() == :ended(:needs_write)
+  expect events_of(patrolled, [fault]).last() == :ended(:needs_patrol)
+  expect events_of(patrolled, into_repair + [:unplug(0), fault]).last() == :ended(:needs_repair)
+  expect events_of(patrolled, [:unplug(0), :start_write(25), fault]).last() == :ended(:needs_write)
+  expect events_of(patrolled, [:corrupt(:scramble(0)), :wait(50)]).last() == :ended(:needs_write)
+}

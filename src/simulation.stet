@@ -8,7 +8,7 @@ import ./noise { Noise }
 import ./register { Entry, Tariff }
 import ./rounds { ClusterSize, Outcome }
 import ./writer { Writer }
-import ./trust { Sighting, Snapshot, Trust }
+import ./trust { Doubt, Sighting, Snapshot, Trust }
 import ./versions { Version }
 
 // `patrol` is the number of ticks from one patrol to the next. With 0, there are none.
@@ -266,7 +266,18 @@ fn Simulation.snapshot(self) -> Snapshot {
   }
 
   held = @nodes.map(node => node.controller.held)
-  Snapshot { sightings, held, is_writing: not @is_idle(writer_id) }
+  Snapshot { sightings, held, is_writing: not @is_idle(writer_id), lack: @lack() }
+}
+
+// What the writer would have to do next for trust to come back. With patrols, it may not be a
+// write.
+fn Simulation.lack(self) -> Doubt {
+  if @is_repairing(writer_id) { return :needs_repair }
+  if @patrol_period > 0 and @writer().last_entry() is not none {
+    :needs_patrol
+  } else {
+    :needs_write
+  }
 }
 
 // Lets the last messages arrive, and says whether any doubt is left.

@@ -7,10 +7,19 @@ pub type Place = controller(id: Size) | network
 
 // Every entry that could still affect a read, and where it is.
 pub data Sighting { place: Place, entry: Entry }
-pub data Snapshot { sightings: List<Sighting>, held: List<Entry>, is_writing: Bool }
+
+// `lack` is the doubt to give if no write, or nothing that stands in for one, is on a majority.
+pub data Snapshot {
+  sightings: List<Sighting>,
+  held: List<Entry>,
+  is_writing: Bool,
+  lack: Doubt = :needs_write,
+}
 
 pub type Doubt =
   | needs_write      // No write has finished on a majority since the trouble began.
+  | needs_patrol     // The same, but the writer is idle and has its tariff, so a patrol may do.
+  | needs_repair     // The same, but a repair is open.
   | leftover(Place)  // An entry there is one that later versions aren't sure to beat.
   | late_replies     // Replies from before the fault may be on their way, with tags that now match.
 
@@ -56,14 +65,14 @@ pub spec fn Trust.is_written(self, held: [Entry], is_writing: Bool) -> Bool {
 // Why reads aren't trustworthy, if they aren't. Trust lasts for as long as every entry is sound. To
 // come back, it also needs the last write on a majority, since rivals may have undone it there.
 pub fn Trust.doubt(self, now: Int, snapshot: Snapshot) -> Doubt? {
-  latest = @sound.last() else return :needs_write
+  latest = @sound.last() else return snapshot.lack
   if snapshot.sightings.first_where(sighting => not @sound.has(sighting.entry)) is some(found) {
     return :leftover(found.place)
   }
 
   if @since is not none { return none }
   holders = snapshot.held.count(entry => entry == latest)
-  if snapshot.is_writing or 2 * holders <= snapshot.held.size { return :needs_write }
+  if snapshot.is_writing or 2 * holders <= snapshot.held.size { return snapshot.lack }
   if now < @drained_at { :late_replies } else { none }
 }
 
