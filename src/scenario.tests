@@ -355,3 +355,38 @@ test "a run that ends in doubt asks for a new write only if nothing less would d
   expect events_of(patrolled, [:unplug(0), :start_write(25), fault]).last() == :ended(:needs_write)
   expect events_of(patrolled, [:corrupt(:scramble(0)), :wait(50)]).last() == :ended(:needs_write)
 }
+
+test "with patrols, a quiet spell restores trust and the tariff, unless the writer has lost it" (
+  controllers: rounds.ClusterSize,
+  seed: u64,
+) {
+  setup = Setup { ..cluster(controllers, seed), patrol: 3 + Int(seed % 20) }
+  var steps = random_steps(seed, controllers)
+  for id in 0..controllers { steps.push(:plug(id)) }
+  steps += [:idle(600), :finish(1), :start_read(1)]
+
+  events = events_of(setup, steps)
+  expect_trusted_reads_right(events)
+  scrambled = events.find_last_where(event => event == :corrupted(:scramble(0)))
+  since = events[scrambled else 0..]
+  last = since.filter_map(event => if event is :wrote(done) { done.tariff } else { none }).last()
+  if scrambled is not none and last is none {
+    expect since.has(:lost_tariff) and events.last() == :ended(:needs_write)
+  } else {
+    expect events.last() == :ended(none) and answers(events).last() == :right(last else 0)
+  }
+}
+
+test "patrols heal total corruption of the readers and the messages" (
+  controllers: rounds.ClusterSize,
+  seed: u64,
+) {
+  var steps: List<Step> = [:traffic(2), :start_write(25), :wait(Int(seed % 16))]
+  for id in 1..controllers { steps.push(:corrupt(:scramble(id))) }
+  steps += [:corrupt(:max_counter(0)), :corrupt(:garble(1000)), :idle(600), :start_read(1)]
+
+  events = events_of(Setup { ..cluster(controllers, seed), patrol: 10 }, steps)
+  expect_trusted_reads_right(events)
+  expect repairs(events).all(repaired => repaired.tariff == 25)
+  expect events.last() == :ended(none) and answers(events).last() == :right(25)
+}

@@ -362,7 +362,7 @@ test "recoveries are no slower after a million writes" {
   expect answers(Journal.events) == List.filled_by(20_000, at => Answer.right(u32(at + 1)))
 }
 
-// Rules 5 and 6 once more, from the words of NOTES.md, with no help from `history` or `trust`.
+// Rules 5, 6 and 8 once more, from the words of NOTES.md, with no help from `history` or `trust`.
 // Tariffs rise, so an older one is a smaller one, and they start above any that garbage has.
 type Auditor {
   asked: List<Tariff> = [0],
@@ -371,6 +371,7 @@ type Auditor {
   open_reads: Map<Size, OpenRead> = Map(),
   trusted_reads: Int = 0,
   events_heard: Size = 0,
+  has_tariff: Bool = true,
 }
 
 data OpenRead { oldest_allowed: Tariff, is_trusted: Bool }
@@ -379,6 +380,7 @@ fn Auditor.start(edit self, edit simulation: Simulation, id: Size) {
   if id == writer_id {
     tariff = u32(1_000_000 + @asked.size)
     @asked.push(tariff)
+    @has_tariff = true
     simulation.start_write(tariff)
   } else {
     @open_reads[id] = OpenRead { oldest_allowed: @newest_known, is_trusted: @is_trusted }
@@ -396,6 +398,7 @@ fn Auditor.hear(edit self, simulation: Simulation, event: Event) {
     :corrupted(:garble(0)) => {}
     :corrupted(_) | :doubted(_) => {
       @is_trusted = false
+      if event == :corrupted(:scramble(writer_id)) { @has_tariff = false }
       for _, edit open in @open_reads { open.is_trusted = false }
     }
     :trusted => @is_trusted = true
@@ -405,6 +408,9 @@ fn Auditor.hear(edit self, simulation: Simulation, event: Event) {
       if @is_trusted { expect 2 * holders > simulation.size() }
       @newest_known = written.tariff
     }
+    :rival_reported(_, _) => expect @has_tariff and not @is_trusted
+    :repaired(repaired) => expect @has_tariff and repaired.tariff == @asked.last()
+    :lost_tariff => expect not @has_tariff
     :answered(reading) => @check(reading)
     else => {}
   }
@@ -428,12 +434,19 @@ fn Auditor.check(edit self, reading: Reading) {
 // Starts operations at random, on a network where some links are as fast as can be, and the others
 // slow. Unlike evenly spread delays, that often leaves a write on just a few controllers while
 // whole reads come and go.
-fn Auditor.run(edit self, edit simulation: Simulation, edit rng: random.Rng, ticks: Size) {
+fn Auditor.run(
+  edit self,
+  edit simulation: Simulation,
+  edit rng: random.Rng,
+  ticks: Size,
+  writes: Bool = true,
+) {
   size = simulation.size()
   var is_fast = List.filled_by(size * size, _ => rng.below(3) > 0)
   for _ in 0..ticks {
     is_fast[rng.below(size * size)] = rng.below(3) > 0
     for id in 0..size {
+      if id == writer_id and not writes { continue }
       if not simulation.is_busy(id) and rng.below(3) == 0 { @start(edit simulation, id) }
     }
 
@@ -443,7 +456,22 @@ fn Auditor.run(edit self, edit simulation: Simulation, edit rng: random.Rng, tic
 
     simulation.tick()
     @catch_up(simulation)
+    if simulation.nodes[writer_id].controller.patrol() is some(request) {
+      expect @has_tariff and request.entry()?.tariff == @asked.last()
+    }
   }
+}
+
+fn Auditor.corrupt(edit self, edit simulation: Simulation, edit rng: random.Rng) {
+  id = rng.below(simulation.size())
+  fault: Fault = match rng.below(3) {
+    0 => :max_counter(id)
+    1 => :scramble(id)
+    else => :garble(rng.below(20))
+  }
+
+  simulation.corrupt(fault, rng.next())
+  @catch_up(simulation)
 }
 
 type SmallCluster = Int where 2 <= it <= 6
@@ -457,15 +485,7 @@ test "an independent audit agrees with every verdict, and finds trusted reads ri
   var simulation = Simulation(Setup { controllers, conditions, seed })
   for _ in 0..10 {
     auditor.run(edit simulation, edit rng, rng.below(100))
-    id = rng.below(controllers)
-    fault: Fault = match rng.below(3) {
-      0 => :max_counter(id)
-      1 => :scramble(id)
-      else => :garble(rng.below(20))
-    }
-
-    simulation.corrupt(fault, rng.next())
-    auditor.catch_up(simulation)
+    auditor.corrupt(edit simulation, edit rng)
   }
 
   // Rule 7. This also shows that the audit isn't passed by never trusting anything.
@@ -473,5 +493,25 @@ test "an independent audit agrees with every verdict, and finds trusted reads ri
   while auditor.trusted_reads < wanted {
     expect simulation.now < 20_000
     auditor.run(edit simulation, edit rng, 50)
+  }
+}
+
+test "the audit holds with patrols too, and trust comes back with no write" (
+  controllers: SmallCluster,
+  seed: u64,
+) {
+  var rng = random.stream(seed, 1), auditor = Auditor {}
+  conditions = Conditions { max_delay: rng.between(1, 20), loss: rng.below(30) }
+  var simulation = Simulation(Setup { controllers, conditions, seed, patrol: rng.between(1, 30) })
+  for _ in 0..10 {
+    auditor.run(edit simulation, edit rng, rng.below(100), writes: rng.below(3) == 0)
+    auditor.corrupt(edit simulation, edit rng)
+  }
+
+  // Rule 9. A write is only asked for if the writer has lost its tariff.
+  wanted = auditor.trusted_reads + 10
+  while auditor.trusted_reads < wanted {
+    expect simulation.now < 20_000
+    auditor.run(edit simulation, edit rng, 1 + rng.below(20), writes: not auditor.has_tariff)
   }
 }

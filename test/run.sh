@@ -20,6 +20,21 @@ for size in 2 3 4 5 9 15; do
   done
 done
 
+# With patrols, so does every size with no write at all, if the writer's memory is spared.
+for size in 2 3 4 5 9 15; do
+  for seed in $(seq 1 50); do
+    { echo 'write 25'; seq -f 'scramble %g' $((size - 1)); printf 'garble 1000\nidle 2000\n'; } |
+      "$PROGRAM" play - -q -n "$size" --seed "$seed" --loss 30 --patrol 20 > out
+    expect_text out 'after 0 writes and '
+    expect_text out 'trustworthy again'
+  done
+done
+
+# A million patrols, which is more than there are tags or label ids, use up no version.
+printf 'write 25\nwait 1000000\nwrite 30\n' | "$PROGRAM" play - -n 3 --patrol 1 > out
+expect_text out 'wrote 30 as L1.2'
+expect_text out 'Repairs: 0'
+
 # The slowest network that the options allow still works, and so does the lossiest.
 "$PROGRAM" storm -q -n 15 --delay 1000 > out
 expect_text out 'trustworthy again'
