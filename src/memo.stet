@@ -1,6 +1,5 @@
 // What the writer remembers of its own tariff, for patrols and repairs. It never comes from another
 // controller, and it has a checksum, so that the writer notices when its memory has been scrambled.
-import splitmix
 import ./register { Entry, Tariff }
 
 // The last write that was asked for, which gets its version once it, or a repair of it, is done.
@@ -47,4 +46,5 @@ fn checksum_of(note: Note) -> u64 {
   }
 }
 
-fn stir(sum: u64, number: u64) -> u64 { splitmix.mix((sum +% splitmix.increment) ^ number) }
+// The factor is odd, so a change to any one number always changes the checksum.
+fn stir(sum: u64, number: u64) -> u64 { sum *% 0x9e37_79b9_7f4a_7c15 +% number }
