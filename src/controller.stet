@@ -27,6 +27,7 @@ pub fn Controller.start_write(edit self, tariff: Tariff) {
   require @role is :writer(_)
   claim @role is :writer(started) and started.phase == :collecting(tariff)
   claim old @role is :writer(before) and @role is :writer(after) and after.issuer == before.issuer
+  claim @role is :writer(asked) and asked.memo.tariff() == tariff
   claim @round().is_fresh_after((old self).round()) and @held == old @held
 
   if edit @role is :writer(role) { role.start(tariff) }
@@ -40,9 +41,19 @@ pub fn Controller.start_read(edit self) {
   if edit @role is :reader(role) { role.start() }
 }
 
+spec fn Role.after_showing(self, shown: Entry) -> (Bool, Role) {
+  :writer(before) = self else return (false, self)
+  var role = copy before
+  has_begun = role.start_repair(shown)
+  (has_begun, :writer(role))
+}
+
 // With patrols on, this follows each reply that led to nothing else. Returns whether a repair
 // began.
 pub fn Controller.start_repair(edit self, shown: Entry) -> Bool {
+  // It leaves the decision to its writer, and a reader never repairs.
+  claim @held == old @held and (result, @role) == (old @role).after_showing(shown)
+
   if edit @role is :writer(role) { role.start_repair(shown) } else { false }
 }
 

@@ -40,11 +40,17 @@ pub type Simulation {
     if (old self).is_trust_earned() { @is_trust_earned() }
   }
 
+  // The writer's memo has no tariff but the last one asked for. `corrupt` has its own claim on
+  // this.
+  claim every pub method except [corrupt] {
+    if (old self).is_memo_true() { @is_memo_true() }
+  }
+
   // Nothing cuts short the wait that a fault began.
   claim every pub method except [corrupt] { @trust.drained_at == old @trust.drained_at }
 
 pub fn Simulation.new(setup: Setup) -> Simulation {
-  claim result.is_trust_earned()
+  claim result.is_trust_earned() and result.is_memo_true()
 
   Simulation {
     nodes: List.filled_by(setup.controllers, id => Node {
@@ -95,6 +101,9 @@ pub fn Simulation.corrupt(edit self, fault: Fault, seed: u64) {
       and @history.floor_at_fault == old @history.floor
       and @trust.drained_at == @now + 2 * @network.conditions.max_delay
   }
+
+  // Only a scramble of the writer touches its memo, or could fool it.
+  claim if fault != :scramble(writer_id) and (old self).is_memo_true() { @is_memo_true() }
 
   var noise = Noise { rng: random.new(seed), real: @writer().issuer.latest }
   match fault {
@@ -173,6 +182,7 @@ pub fn Simulation.tick(edit self) {
   for envelope in arrived {
     // This is why a trusted tick with no new version needs no review.
     invariant @only_copies(old self)
+    invariant if (old self).is_memo_true() { @is_memo_true() }
 
     @hand_over(envelope)
   }
@@ -188,6 +198,21 @@ pub fn Simulation.tick(edit self) {
 }
 
 fn Simulation.patrol(edit self) {
+  // It brings in no leftover. If it changes what's sound, trust is reviewed.
+  claim if not @has_issued {
+    not old @has_issued and identical(@trust, old @trust) and every entry: Entry {
+      if @has_anywhere(entry) { (old self).has_anywhere(entry) or @trust.sound.has(entry) }
+    }
+  }
+
+  // It changes no controller, and so uses up no version. All that it sends is the writer's last
+  // entry.
+  claim identical(@nodes, old @nodes)
+  claim every envelope in @network.queue {
+    (old @network.queue).has(envelope)
+      or (envelope.message is :request(_, :store(sent)) and sent == @writer().memo.last_entry())
+  }
+
   request = @nodes[writer_id].controller.patrol() else {
     if not replace(edit @has_reported_loss, true) { @note(:lost_tariff) }
     return
@@ -216,6 +241,12 @@ spec fn Simulation.has_no_leftover(self) -> Bool {
 }
 
 spec fn Simulation.is_trust_earned(self) -> Bool { @trust.since is none or @has_no_leftover() }
+
+// Whether the writer's tariff for patrols and repairs, if it has one, is the last one asked for.
+spec fn Simulation.is_memo_true(self) -> Bool {
+  @nodes.get(writer_id)?.controller.role is some(:writer(role))
+    and (role.memo.tariff() is none or role.memo.tariff() == @history.latest())
+}
 
 // Unless the writer has made a version since then, trust is as it was, and each entry is a copy of
 // one that was there.
@@ -299,6 +330,17 @@ fn Simulation.hand_over(edit self, envelope: Envelope) {
         (old self).has_anywhere(entry) or envelope.message.carries(entry)
       }
     }
+  }
+
+  claim if (old self).is_memo_true() { @is_memo_true() }
+
+  // An idle writer stays idle and makes no version, unless a reply shows it a rival.
+  spec was = (old self).writer()
+  spec shows_rival = envelope.message is :reply(seen)
+    and was.memo.last_entry() is some(last)
+    and not last.covers(seen.held)
+  claim if was.phase == :idle and not shows_rival {
+    @writer().phase == :idle and @writer().issuer.latest == was.issuer.latest
   }
 
   id = envelope.recipient
