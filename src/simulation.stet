@@ -182,7 +182,6 @@ pub fn Simulation.tick(edit self) {
   for envelope in arrived {
     // This is why a trusted tick with no new version needs no review.
     invariant @only_copies(old self)
-    invariant if (old self).is_memo_true() { @is_memo_true() }
 
     @hand_over(envelope)
   }
