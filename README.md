@@ -51,6 +51,45 @@ controller or message has a leftover from before it. Until then they may be unce
 
 The exit code is 2 for a bad option or script, and 1 if a trustworthy read failed, which would be a bug.
 
+## Healing with no new write
+Without patrols, only a write heals a cluster. With `--patrol TICKS`, an idle writer asks everyone to
+store its last entry, once every TICKS ticks. If any reply shows an entry that its last neither equals
+nor beats, it *repairs*: it writes the same tariff again, under a version that beats the rival. No step
+waits for a repair, and a write replaces one. For trust, a repair counts as a write, and so does a
+patrol that was sent since the fault.
+
+`storm --idle TICKS` puts a quiet spell after the faults. Here nothing is written after them:
+
+    $ tmp/main storm -n 3 --before 1 --scramble 1 --max-counters 1 --patrol 20 --idle 60 --after 0 --seed 4
+        22  controller 1 read 0 (began at 8)
+        23  controller 2 read 0 (began at 8)
+        25  wrote 1 as L1.1
+        25  FAULT: controller 2's memory is scrambled
+        25  FAULT: controller 1's counter is set to its maximum
+        25  FAULT: 2 queued messages are garbled
+        34  controller 2 finished an operation that nobody asked for
+        48  controller 0 reports rival L3.15, so the writer starts a repair
+        51  controller 1 read 35377, which is WRONG (began at 25)
+        56  L1.1 has a rival, so the writer makes label L3
+        60  repaired 1 as L3.0
+        60  RECOVERED: reads that begin from now on are trustworthy
+        79  controller 2 read 1 (began at 64)
+        95  the run ends, and reads are trustworthy
+
+    Writes: 1, with 1 new label
+    Repairs: 1
+    Reads while trustworthy: 3 right, 0 uncertain, 0 wrong
+    Reads while in doubt: 0 right, 0 uncertain, 1 wrong
+    In doubt from tick 25, and after 0 writes and 1 repair, trustworthy again at tick 60
+
+Patrols can't heal:
+- **A scrambled writer.** It keeps a checksum with its last entry, and so notices that it has lost its
+  tariff. It then starts no patrol or repair, and reads stay in doubt until it's asked for a write.
+- **What's out of reach.** A leftover on an unplugged controller keeps reads in doubt until it's back,
+  and a repair needs a majority. A controller that's away gets no patrols, so it may be away no longer
+  than before.
+- **The reads that come first.** Until recovery, they may be wrong and spread garbage, as at tick 51.
+
 ## What's proved
 **Of a controller,** one message at a time, whatever its memory and the message contain:
 - A new label can always be made, and beats every label in the writer's record. The record takes in
@@ -68,6 +107,10 @@ The exit code is 2 for a bad option or script, and 1 if a trustworthy read faile
   each controller. Any two majorities share a controller.
 - A controller takes each newer version that it's asked to store, and gives up its own for nothing
   else. It reports what it holds, and passes on just what its reader or writer decided.
+- The writer patrols only while it's idle and its checksum fits, and with the entry of its last
+  finished write or repair. Under the same conditions, it starts a repair exactly if it's shown a rival
+  of that entry, and with that entry's tariff. No reply changes the tariff that it keeps for them, or
+  brings back one that it has lost.
 
 These take "beats" as the code defines it. That no two versions beat each other is proved, and the rest
 of that definition is tested. They say what controllers *reported*, and a garbled reply can lie. They
@@ -77,16 +120,20 @@ don't cover the network, so that no reply outlives the 65,536 tags is only argue
 - Every fault ends trust, except a `garble` that hits nothing. Garbage that's made for a message
   differs from it.
 - Trust comes back at the first tick when nothing held, queued or in an open operation is a leftover,
-  the writer is idle, a majority holds the last write, and a round trip has passed since the fault.
-  For as long as it lasts, there's no leftover.
+  the writer is idle, a majority holds the entry of the last write, repair or patrol, and a round trip
+  has passed since the fault. For as long as it lasts, there's no leftover.
+- The tariff that the writer keeps for patrols and repairs is the last one that it was asked for, or 0
+  before any. Only `scramble 0` could change that, if its garbage had the right checksum.
+- A patrol sends nothing but the writer's last entry, and uses up no version. An idle writer makes none
+  and stays idle, whatever message it gets, unless that's a reply that shows a rival.
 - A read's tariff is called right exactly if it's among the writes that the history allowed when the
   read began. It then rules out older writes for later reads (NOTES.md has the case of a repeated tariff).
 - The report remembers any trustworthy read that isn't right, and the exit code is then 1.
 
 These stop at the bookkeeping that feeds them, which is only tested: which versions count as made for a
-real write since the fault, and so aren't leftovers; that the history hears of each write and read;
-which reads count as trustworthy; that each verdict reaches the report; and that the exit code is taken
-from that same report.
+real write or repair since the fault, or as sent in a patrol, and so aren't leftovers; that the history
+hears of each write and read; which reads count as trustworthy; that each verdict reaches the report;
+and that the exit code is taken from that same report.
 
 ## What's checked as it runs
 - That trustworthy reads are right. The simulator judges every read, and exits with 1 if one isn't.
@@ -98,6 +145,11 @@ from that same report.
   record of its own, on networks with fast and slow links.
 - That further writes restore trust once every controller is in reach. With no loss and a quiet
   network, two are enough. With loss there's no fixed number.
+- That patrols restore trust with no write once every controller is in reach, unless the writer has lost
+  its tariff.
+- When patrols and repairs begin, and that no step waits for them.
+- That a scrambled writer notices. A scramble draws all 64 bits of the checksum at random and only one
+  value fits, so the chance of being fooled is one in 2^64.
 - That one controller can be away for 512 writes without causing doubt, if the others stay.
 - That recoveries don't slow down with the number of writes that came before.
 - That each fault damages what it says and nothing else, and that a scramble reaches all of memory.
@@ -107,6 +159,6 @@ A bounded record has a limit: a controller that's away for too long comes back a
 corruption at all. NOTES.md has the numbers.
 
 ## The code
-The controllers' rules are in src/: `labels`, `versions`, `register`, `rounds`, `writer`, `reader` and
-`controller`. The simulator is `network`, `noise`, `history`, `trust`, `simulation` and `scenario`, and
-the command is `script`, `storm`, `report` and `main`, which hear of `events`.
+The controllers' rules are in src/: `labels`, `versions`, `register`, `rounds`, `memo`, `writer`,
+`reader` and `controller`. The simulator is `network`, `noise`, `history`, `trust`, `simulation` and
+`scenario`, and the command is `script`, `storm`, `report` and `main`, which hear of `events`.

@@ -353,3 +353,22 @@ test "a repair heals a controller that was away for too long" with scenarios {
 
     """)
 }
+
+test "the storm in README.md heals with no new write" with scenarios {
+  storm = "storm -n 3 --before 1 --scramble 1 --max-counters 1 --idle 60 --after 0 --seed 4"
+  with_tool(() => {
+    expect run_command("{storm} --patrol 20").stdout.lines()[7..14] == [
+      "    48  controller 0 reports rival L3.15, so the writer starts a repair",
+      "    51  controller 1 read 35377, which is WRONG (began at 25)",
+      "    56  L1.1 has a rival, so the writer makes label L3",
+      "    60  repaired 1 as L3.0",
+      "    60  RECOVERED: reads that begin from now on are trustworthy",
+      "    79  controller 2 read 1 (began at 64)",
+      "    95  the run ends, and reads are trustworthy",
+    ]
+
+    unpatrolled = run_command(storm)
+    expect unpatrolled.stdout.contains("after 0 writes, NOT trustworthy yet, since a new write")
+    expect run_command("{storm} --patrol 0") == unpatrolled
+  })
+}
