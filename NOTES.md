@@ -1,7 +1,16 @@
 # Notes
 
 ## Open questions
-None.
+**Is it right that some swaps end trust?** The ticket for `replace` says that reads go on counting as
+trustworthy. In two cases that would break rule 6, so the rule wins: the swap is made, a DOUBT line
+follows, and the summary has that period of doubt.
+- *Too few copies are left.* With `-n 3`, after `write 25`, `replace 1`, `replace 2` and `unplug 0`, a
+  read returns 0. One swap is enough if the write had reached only a bare majority.
+- *The versions in use don't beat L1.0,* as after 512 writes, or after some scrambles of the writer. A
+  read that includes the new controller is then uncertain, or wrong.
+
+To keep trust there too, a new controller would have to be given the current entry before it answers
+anyone, and so wouldn't be as it left the factory.
 
 ## Rules that must always hold
 1. A new label beats every label in the writer's record of rivals.
@@ -19,6 +28,8 @@ None.
 9. With patrols on and every controller in reach, reads become trustworthy again after any faults with
    no new write, unless the writer has lost its tariff.
 10. While no reply shows a rival, patrols use up no version, however long they run.
+11. A new controller keeps nothing of the old one's memory, and the swap changes no other controller's.
+12. Swaps have no effect on a run without `replace`: it prints what it did before there were any.
 
 ## Other rules
 - Between a fault and recovery, reads may be wrong, and one controller's garbage may spread to all of
@@ -57,3 +68,14 @@ None.
   all of its messages are lost.
 - The writer's lost tariff is reported once for each scramble, at the first patrol that it misses while
   idle. An operation that nobody asked for doesn't give it a tariff, and isn't taken for a repair.
+- A swap ends trust as soon as a read could go wrong, whether or not one does. That's at the swap, or
+  when an operation that counted the old controller's answer ends. Unplugged controllers count, since
+  they may come back, and queued stores don't, since they may be lost.
+- After a swap has left too few copies, trust needs no new write. It's back once the writer is idle,
+  there's no leftover and a majority holds the last entry, which a read or a patrol can bring about.
+- A new controller's L1.0 is a leftover until it catches up, if nothing has been written, repaired or
+  sent in a patrol since the last fault, if a version in use doesn't beat it, or if L1.0 is already a
+  leftover elsewhere. Otherwise it's just out of date.
+- A reply is addressed to the very controller that asked, by a serial number that faults leave alone.
+  So a new controller ignores replies to the old one, whose tags it uses again. It does answer the
+  requests that were queued for the old one, and those that the old one had sent still arrive.
