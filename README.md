@@ -40,6 +40,7 @@ or a rival isn't beaten, it makes a label that beats them all. The other control
 | `wait TICKS` | Lets time pass |
 | `idle TICKS` | Lets time pass with no writes, while the others read at random |
 | `unplug C`, `plug C` | Takes a controller off the network, or puts it back |
+| `replace C` | Swaps reader C for a new one from the factory, and drops any read that it had open |
 | `max-counter C` | Sets the counter that C holds to its maximum, and if C is the writer, its latest one too |
 | `scramble C` | Replaces all of a controller's memory |
 | `garble N` | Replaces up to N queued messages |

@@ -33,3 +33,4 @@ pub type Event =
   | skipped(id: Size)  // It was asked to start an operation while it was stuck.
   | unplugged(id: Size)
   | plugged(id: Size)
+  | replaced(id: Size)

@@ -186,7 +186,7 @@ test "the timeline says when the writer has lost its tariff" with scenarios {
   })
 }
 
-fn expect_patrolled(options: Str, script: Str, stdout: Str) {
+fn expect_played(options: Str, script: Str, stdout: Str) {
   with_tool(() => {
     expect run_command("play - --loss 0 --delay 1 {options}", input: script)
       == CommandResult { stdout }
@@ -195,7 +195,7 @@ fn expect_patrolled(options: Str, script: Str, stdout: Str) {
 
 test "a patrol finds a rival, and a repair beats it" with scenarios {
   script = "write 25\nmax-counter 2\nwait 20\nread 1"
-  expect_patrolled("-n 3 --patrol 10", script, """
+  expect_played("-n 3 --patrol 10", script, """
          4  wrote 25 as L1.1
          4  FAULT: controller 2's counter is set to its maximum
         12  controller 2 reports rival L1.15, so the writer starts a repair
@@ -216,7 +216,7 @@ test "a patrol finds a rival, and a repair beats it" with scenarios {
 
 test "a patrol heals a leftover that its entry beats, with no repair" with scenarios {
   script = "unplug 2\nmax-counter 0\nwrite 25\nmax-counter 2\nplug 2\nwait 1000\nread 2\nwrite 30"
-  expect_patrolled("-n 3 --patrol 10", script, """
+  expect_played("-n 3 --patrol 10", script, """
          0  controller 2 is unplugged
          0  FAULT: controller 0's counter is set to its maximum
          2  L1.15 is full, so the writer makes label L2
@@ -239,7 +239,7 @@ test "a patrol heals a leftover that its entry beats, with no repair" with scena
 
 test "a late reply starts a repair, and the script goes on" with scenarios {
   script = "write 25\nmax-counter 2\nwrite 30\nread 1"
-  expect_patrolled("-n 3 --patrol 100", script, """
+  expect_played("-n 3 --patrol 100", script, """
          4  wrote 25 as L1.1
          4  FAULT: controller 2's counter is set to its maximum
          8  wrote 30 as L1.2
@@ -262,7 +262,7 @@ test "a late reply starts a repair, and the script goes on" with scenarios {
 test "a write takes the place of a repair that has no majority" with scenarios {
   script = "write 25\nunplug 1\nunplug 2\nunplug 3\nmax-counter 4\nwait 20\n"
     + "write 30\nplug 1\nplug 2\nplug 3\nwait 10\nread 4"
-  expect_patrolled("-n 5 --patrol 10", script, """
+  expect_played("-n 5 --patrol 10", script, """
          4  wrote 25 as L1.1
          4  controller 1 is unplugged
          4  controller 2 is unplugged
@@ -290,7 +290,7 @@ test "a write takes the place of a repair that has no majority" with scenarios {
 
 test "the factory's tariff is repaired, though the script ends first" with scenarios {
   script = "max-counter 0\nwait 13"
-  expect_patrolled("-n 3 --patrol 10", script, """
+  expect_played("-n 3 --patrol 10", script, """
          0  FAULT: controller 0's counter is set to its maximum
         12  controller 0 reports rival L1.15, so the writer starts a repair
         14  L1.15 is full, so the writer makes label L2
@@ -310,7 +310,7 @@ test "the factory's tariff is repaired, though the script ends first" with scena
 test "each period of doubt has its own count of repairs" with scenarios {
   script = "write 25\nunplug 2\nmax-counter 2\nmax-counter 1\nwait 20\nread 1\n"
     + "plug 2\nwait 20\nmax-counter 1\nread 1\nwait 20\nread 2"
-  expect_patrolled("-n 3 --patrol 7", script, """
+  expect_played("-n 3 --patrol 7", script, """
          4  wrote 25 as L1.1
          4  controller 2 is unplugged
          4  FAULT: controller 2's counter is set to its maximum
@@ -344,7 +344,7 @@ test "a repair heals a controller that was away for too long" with scenarios {
   var script = "unplug 2\n"
   for tariff in 1..=540 { script.add("write {tariff}\n") }
   script.add("plug 2\nwait 100\nunplug 0\nread 2")
-  expect_patrolled("-n 3 --patrol 50 -q", script, """
+  expect_played("-n 3 --patrol 50 -q", script, """
     Writes: 540, with 34 new labels
     Repairs: 1
     Reads while trustworthy: 1 right, 0 uncertain, 0 wrong
@@ -370,5 +370,132 @@ test "the storm in README.md heals with no new write" with scenarios {
     unpatrolled = run_command(storm)
     expect unpatrolled.stdout.contains("after 0 writes, NOT trustworthy yet, since a new write")
     expect run_command("{storm} --patrol 0") == unpatrolled
+  })
+}
+
+test "a new controller can read at once, and a swap is no fault" with scenarios {
+  script = "write 25\nreplace 2\nread 2\nread 1"
+  expect_played("-n 3", script, """
+         4  wrote 25 as L1.1
+         4  controller 2 is replaced
+         8  controller 2 read 25 (began at 4)
+        12  controller 1 read 25 (began at 8)
+        14  the run ends, and reads are trustworthy
+
+    Writes: 1, with 0 new labels
+    Reads while trustworthy: 2 right, 0 uncertain, 0 wrong
+
+    """)
+}
+
+test "with a patrol after each swap, every reader can be replaced" with scenarios {
+  script = "write 25\nreplace 1\nwait 11\nreplace 2\nwait 10\nreplace 3\n"
+    + "wait 10\nreplace 4\nwait 10\nunplug 0\nread 4"
+  expect_played("-n 5 --patrol 10", script, """
+         4  wrote 25 as L1.1
+         4  controller 1 is replaced
+        15  controller 2 is replaced
+        25  controller 3 is replaced
+        35  controller 4 is replaced
+        45  controller 0 is unplugged
+        49  controller 4 read 25 (began at 45)
+        51  the run ends, and reads are trustworthy
+
+    Writes: 1, with 0 new labels
+    Repairs: 0
+    Reads while trustworthy: 1 right, 0 uncertain, 0 wrong
+
+    """)
+}
+
+test "a swap drops an open read, and leaves the new controller unplugged" with scenarios {
+  script = "write 25\nunplug 2\nread 2\nwait 3\nreplace 2\nread 2\nplug 2\nwait 10"
+  expect_played("-n 3", script, """
+         4  wrote 25 as L1.1
+         4  controller 2 is unplugged
+         4  controller 2 is waiting for a majority
+         7  controller 2 is replaced
+         7  controller 2 is waiting for a majority
+         7  controller 2 is plugged in
+        13  controller 2 read 25 (began at 7)
+        19  the run ends, and reads are trustworthy
+
+    Writes: 1, with 0 new labels
+    Reads while trustworthy: 1 right, 0 uncertain, 0 wrong
+
+    """)
+}
+
+test "after a fault and a swap, a patrol restores trust" with scenarios {
+  script = "write 25\nwait 5\nmax-counter 2\nreplace 2\nwait 20\nread 2"
+  expect_played("-n 3 --patrol 10", script, """
+         4  wrote 25 as L1.1
+         9  FAULT: controller 2's counter is set to its maximum
+         9  controller 2 is replaced
+        11  RECOVERED: reads that begin from now on are trustworthy
+        33  controller 2 read 25 (began at 29)
+        35  the run ends, and reads are trustworthy
+
+    Writes: 1, with 0 new labels
+    Repairs: 0
+    Reads while trustworthy: 1 right, 0 uncertain, 0 wrong
+    Reads while in doubt: 0 right, 0 uncertain, 0 wrong
+    In doubt from tick 9, and after 0 writes and 0 repairs, trustworthy again at tick 11
+
+    """)
+}
+
+test "a swap doesn't end the doubt that a fault began" with scenarios {
+  script = "write 25\nmax-counter 2\nreplace 2\nread 1\nwrite 30\nread 2"
+  expect_played("-n 3", script, """
+         4  wrote 25 as L1.1
+         4  FAULT: controller 2's counter is set to its maximum
+         4  controller 2 is replaced
+         8  controller 1 read 25 (began at 4)
+        12  wrote 30 as L1.2
+        12  RECOVERED: reads that begin from now on are trustworthy
+        16  controller 2 read 30 (began at 12)
+        18  the run ends, and reads are trustworthy
+
+    Writes: 2, with 0 new labels
+    Reads while trustworthy: 1 right, 0 uncertain, 0 wrong
+    Reads while in doubt: 1 right, 0 uncertain, 0 wrong
+    In doubt from tick 4, and after 1 write, trustworthy again at tick 12
+
+    """)
+}
+
+test "a swap after a recovery keeps trust" with scenarios {
+  script = "max-counter 0\nwrite 25\nreplace 3\nread 1\nwrite 30\nread 3"
+  expect_played("-n 5", script, """
+         0  FAULT: controller 0's counter is set to its maximum
+         2  L1.15 is full, so the writer makes label L2
+         4  wrote 25 as L2.0
+         4  RECOVERED: reads that begin from now on are trustworthy
+         4  controller 3 is replaced
+         8  controller 1 read 25 (began at 4)
+        12  wrote 30 as L2.1
+        16  controller 3 read 30 (began at 12)
+        18  the run ends, and reads are trustworthy
+
+    Writes: 2, with 1 new label
+    Reads while trustworthy: 2 right, 0 uncertain, 0 wrong
+    Reads while in doubt: 0 right, 0 uncertain, 0 wrong
+    In doubt from tick 0, and after 1 write, trustworthy again at tick 4
+
+    """)
+}
+
+test "only a reader that exists can be replaced" with scenarios {
+  with_tool(() => {
+    expect run_command("play -", input: "write 25\nreplace 0\n") == CommandResult {
+      exit_code: 2,
+      stderr: "meters: line 2: controller 0 is the writer, and can't be replaced\n",
+    }
+
+    expect run_command("play - -n 3", input: "replace 3\n") == CommandResult {
+      exit_code: 2,
+      stderr: "meters: line 1: there's no such controller (they're numbered from 0)\n",
+    }
   })
 }

@@ -60,7 +60,7 @@ pub Report is Journal {
       :trusted => @end_outage("trustworthy again at tick {tick}")
       :ended(some(doubt)) => @end_outage("NOT trustworthy yet, since {explain(doubt)}")
       :ended(none) | :rival_reported(_, _) | :lost_tariff | :strayed(_) => {}
-      :stuck(_) | :skipped(_) | :unplugged(_) | :plugged(_) => {}
+      :stuck(_) | :skipped(_) | :unplugged(_) | :plugged(_) | :replaced(_) => {}
     }
   }
 }
@@ -135,5 +135,6 @@ fn describe(event: Event) -> Text {
     :skipped(id) => "controller {id} is still waiting for a majority, and takes nothing new"
     :unplugged(id) => "controller {id} is unplugged"
     :plugged(id) => "controller {id} is plugged in"
+    :replaced(id) => "controller {id} is replaced"
   }
 }

@@ -14,6 +14,7 @@ pub type Step =
   | idle(ticks: Size)  // Nothing is written, while the others read at random.
   | unplug(id: Size)
   | plug(id: Size)
+  | replace(id: Size)  // Swaps a reader for a new one from the factory.
   | corrupt(Fault)
 
 type Player { simulation: Simulation, rng: random.Rng }
@@ -38,6 +39,7 @@ fn Player.perform(edit self, step: Step) {
     :idle(ticks) => for _ in 0..ticks { @tick_with_reads() }
     :unplug(id) => @simulation.unplug(id)
     :plug(id) => @simulation.plug(id)
+    :replace(id) => @simulation.replace_reader(id)
     :corrupt(fault) => @simulation.corrupt(fault, @rng.next())
   }
 }

@@ -390,3 +390,34 @@ test "patrols heal total corruption of the readers and the messages" (
   expect repairs(events).all(repaired => repaired.tariff == 25)
   expect events.last() == :ended(none) and answers(events).last() == :right(25)
 }
+
+test "a swap causes doubt once the writer has forgotten the factory's label, until that's beaten" {
+  writes = each(527, 528)
+  heal: Step = each(:start_write(25), :wait(0))
+  events = events_of(patrolled, [
+    :traffic(writes),
+    :wait(10),
+    :replace(2),
+    :start_read(2),
+    :finish(2),
+    heal,
+    :wait(30),
+  ])
+
+  expect_trusted_reads_right(events)
+  expect events.has(:doubted(:leftover(:controller(2)))) == (writes > 527)
+  expect events.last() == :ended(none)
+}
+
+test "a swap doesn't clear a leftover on another controller, though it's the factory's entry too" {
+  id = each(3, 4)
+  events = events_of(Setup { ..steady, controllers: 5 }, [
+    :unplug(4),
+    :corrupt(:max_counter(1)),
+    :traffic(2),
+    :wait(10),
+    :replace(id),
+  ])
+
+  expect events.has(:trusted) == (id == 4)
+}

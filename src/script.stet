@@ -10,6 +10,7 @@ pub table Problem | message: Str {
   bad_count       | "expected a count, which is a whole number from 0 to 2^56"
   bad_controller  | "there's no such controller (they're numbered from 0)"
   writer_reads    | "controller 0 is the writer, and only the others read"
+  writer_replaced | "controller 0 is the writer, and can't be replaced"
 }
 
 pub data Mistake { line: Int, problem: Problem }
@@ -43,6 +44,11 @@ fn parse_instruction(words: [Str], controllers: ClusterSize) -> List<Step> {
     ["idle", ticks] => [:idle(parse_count(ticks))]
     ["unplug", id] => [:unplug(parse_controller(id, controllers))]
     ["plug", id] => [:plug(parse_controller(id, controllers))]
+    ["replace", word] => {
+      id = parse_controller(word, controllers)
+      if id == writer_id { fail Problem.writer_replaced }
+      [:replace(id)]
+    }
     ["max-counter", id] => [:corrupt(:max_counter(parse_controller(id, controllers)))]
     ["scramble", id] => [:corrupt(:scramble(parse_controller(id, controllers)))]
     ["garble", messages] => [:corrupt(:garble(parse_count(messages)))]

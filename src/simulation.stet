@@ -91,6 +91,16 @@ pub fn Simulation.plug(edit self, id: Size) {
   @note(:plugged(id))
 }
 
+// A swap isn't a fault, so it only ends trust if a read could now go wrong.
+pub fn Simulation.replace_reader(edit self, id: Size) {
+  require id != writer_id
+
+  @nodes[id] = Node { controller: Controller(id, @size()) }
+  @note(:replaced(id))
+  @trust.note_swap(id, @snapshot())
+  if @trust.since is not none { @review_trust() }
+}
+
 pub fn Simulation.corrupt(edit self, fault: Fault, seed: u64) {
   // Every fault that hits something ends trust, for a round trip at least.
   claim if fault is :garble(limit) and min(limit, (old @network.queue).size) == 0 {

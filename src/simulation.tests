@@ -515,3 +515,24 @@ test "the audit holds with patrols too, and trust comes back with no write" (
     auditor.run(edit simulation, edit rng, 1 + rng.below(20), writes: not auditor.has_tariff)
   }
 }
+
+test "a swap leaves a factory controller, and changes no other, and no message" (seed: u64) {
+  var before = storing()
+  before.tick()
+  before.corrupt(:scramble(2), seed)
+  if not before.is_busy(2) { before.start_read(2) }
+  var simulation = copy before
+  simulation.replace_reader(2)
+
+  expect simulation.nodes[2].controller == steady().nodes[2].controller
+  expect simulation.nodes[2].call is none
+  expect simulation.nodes[..2] == before.nodes[..2]
+  expect simulation.network.queue == before.network.queue
+}
+
+test "a swap doesn't hold up a recovery whose write has gone out" {
+  var simulation = nearly_recovered()
+  simulation.replace_reader(2)
+  simulation.tick()
+  expect simulation.trust.since == 4
+}

@@ -25,7 +25,7 @@ pub type Doubt =
 
 // `sound` has the entries that were made for real writes or repairs, or sent in a patrol, since the
 // last fault, and that every later one has beaten. So among themselves, they're in the order that
-// they were made.
+// they were made. A swap may put the factory's entry before them.
 pub type Trust {
   pub readonly since: Int? = 0,
   pub readonly sound: List<Entry> = [register.factory_entry],
@@ -53,6 +53,21 @@ pub fn Trust.note_issued(edit self, entry: Entry) {
 
   @sound.retain(earlier => entry.version.beats(earlier.version))
   @sound.push(entry)
+}
+
+// The factory's entry, on the controller that was just swapped in, is only out of date if every
+// sound one beats it. But a swap doesn't clear another copy of it, which is left over from before a
+// fault.
+pub fn Trust.note_swap(edit self, id: Size, snapshot: Snapshot) {
+  factory = register.factory_entry
+  if snapshot.sightings.any(seen => seen.entry == factory and seen.place != :controller(id)) {
+    return
+  }
+
+  @forget_unseen(snapshot)
+  if not @sound.is_empty() and @sound.all(entry => entry.version.beats(factory.version)) {
+    @sound.insert(0, factory)
+  }
 }
 
 // Whether the last write is over, and more than half of the controllers hold it.
@@ -94,9 +109,12 @@ pub fn Trust.review(edit self, now: Int, snapshot: Snapshot) -> Doubt? {
 
   doubt = @doubt(now, snapshot)
   @since = if doubt is none { @since else now } else { none }
+  @forget_unseen(snapshot)
+  doubt
+}
 
-  // An entry that's gone from everywhere can't come back.
+// An entry that's gone from everywhere can't come back, except the factory's, in a swap.
+fn Trust.forget_unseen(edit self, snapshot: Snapshot) {
   latest = @sound.last()
   @sound.retain(entry => entry == latest or snapshot.sightings.any(seen => seen.entry == entry))
-  doubt
 }

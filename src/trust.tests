@@ -61,3 +61,22 @@ test "half of the controllers aren't enough for trust to come back" {
   for issued in [earlier, last] { trust.note_issued(issued) }
   expect trust.review(1, holding([last, last, earlier, earlier])) == :needs_write
 }
+
+test "the factory's entry doesn't stand in for a write" {
+  var trust = Trust()
+  trust.note_fault(0)
+  snapshot = holding([entry(2, [1], 0, 25), register.factory_entry])
+  trust.note_swap(1, snapshot)
+  expect trust.review(1, snapshot) == :needs_write
+}
+
+test "a swap keeps trust if every version that's still in sight beats the factory's" {
+  earlier = entry(40, [39], 0, 25)
+  last = entry(41, [40, 1], 0, 30)
+  var trust = Trust()
+  for issued in [earlier, last] { trust.note_issued(issued) }
+  held = each(earlier, last)
+  snapshot = holding([last, held, register.factory_entry])
+  trust.note_swap(2, snapshot)
+  expect (trust.review(1, snapshot) is none) == (held == last)
+}
