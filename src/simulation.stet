@@ -18,8 +18,9 @@ pub data Setup { controllers: ClusterSize, conditions: Conditions, seed: u64, pa
 // began.
 data Call { began_at: Int, floor: Size, is_repair: Bool }
 
-// A controller, with what the simulator keeps about it.
-data Node { controller: Controller, call: Call? = none, sent_at: Int = 0 }
+// A controller, with what the simulator keeps about it. `serial` tells it from the others that have
+// had its place on the network.
+data Node { controller: Controller, serial: Int = 0, call: Call? = none, sent_at: Int = 0 }
 
 pub type Simulation {
   now: Int = 0,
@@ -28,6 +29,7 @@ pub type Simulation {
   history: History,
   trust: Trust = Trust(),
   has_issued: Bool = false,
+  swaps: Int = 0,
   patrol_period: Size,
   is_script_over: Bool = false,
   has_reported_loss: Bool = false,  // Of the writer's tariff, since it was last scrambled.
@@ -95,7 +97,8 @@ pub fn Simulation.plug(edit self, id: Size) {
 pub fn Simulation.replace_reader(edit self, id: Size) {
   require id != writer_id
 
-  @nodes[id] = Node { controller: Controller(id, @size()) }
+  @swaps += 1
+  @nodes[id] = Node { controller: Controller(id, @size()), serial: @swaps }
   @note(:replaced(id))
   @trust.note_swap(id, @snapshot())
   if @trust.since is not none { @review_trust() }
@@ -177,7 +180,10 @@ fn Simulation.broadcast(edit self, id: Size) {
   }
 
   request = @nodes[id].controller.request() else return
-  for recipient in 0..@size() { @network.send(@now, id, recipient, request) }
+  for recipient in 0..@size() {
+    @network.send(@now, id, recipient, request, @nodes[id].serial)
+  }
+
   @nodes[id].sent_at = @now
 }
 
@@ -353,12 +359,14 @@ fn Simulation.hand_over(edit self, envelope: Envelope) {
   }
 
   id = envelope.recipient
+  if envelope.message is :reply(_) and envelope.asker != @nodes[id].serial { return }
+
   before = @writer().issuer.latest
   match @nodes[id].controller.receive(envelope.sender, envelope.message) {
     :nothing => if @is_patrolling() and envelope.message is :reply(reply) {
       @repair_if_rival(id, envelope.sender, reply.held)
     }
-    :answer(reply) => @network.send(@now, id, envelope.sender, reply)
+    :answer(reply) => @network.send(@now, id, envelope.sender, reply, envelope.asker)
     :broadcast => {
       if id == writer_id { @note_issued(before) }
       @broadcast(id)

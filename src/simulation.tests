@@ -536,3 +536,30 @@ test "a swap doesn't hold up a recovery whose write has gone out" {
   simulation.tick()
   expect simulation.trust.since == 4
 }
+
+test "slow replies to the old controller don't count in the new one's read" {
+  // The old one is left with replies on their way to its query, or to its write-back.
+  var simulation = steady()
+  simulation.start_read(2)
+  simulation.wait(each(1, 3))
+  slow = replace(edit simulation.network.queue, [])
+  simulation.replace_reader(2)
+  simulation.start_write(25)
+  simulation.wait(4)
+
+  simulation.start_read(2)
+  simulation.wait(each(0..4))
+  simulation.network.queue = slow + simulation.network.queue
+  simulation.wait(4)
+  expect Journal.events.last() is some(:answered(reading))
+    and reading.was_trusted
+    and reading.answer == :right(25)
+}
+
+test "a new controller answers a request that was queued for the old one" {
+  var simulation = storing()
+  simulation.unplug(1)
+  simulation.replace_reader(2)
+  simulation.wait(2)
+  expect Journal.events.last() == :wrote(simulation.nodes[2].controller.held)
+}
