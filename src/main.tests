@@ -499,3 +499,29 @@ test "only a reader that exists can be replaced" with scenarios {
     }
   })
 }
+
+test "swaps that leave too few copies end trust, until the tariff spreads again" with scenarios {
+  script = "write 25\nreplace 1\nreplace 2\nunplug 0\nread 1\nplug 0\nread 1\nreplace 2\nreplace 1"
+  expect_played("-n 3", script, """
+         4  wrote 25 as L1.1
+         4  controller 1 is replaced
+         4  controller 2 is replaced
+         4  DOUBT: after a swap, a read could miss the latest tariff
+         4  controller 0 is unplugged
+         8  controller 1 read 0, which is WRONG (began at 4)
+         8  controller 0 is plugged in
+        11  RECOVERED: reads that begin from now on are trustworthy
+        12  controller 1 read 25 (began at 8)
+        12  controller 2 is replaced
+        12  controller 1 is replaced
+        12  DOUBT: after a swap, a read could miss the latest tariff
+        14  the run ends, and reads aren't trustworthy: too few controllers hold the latest tariff
+
+    Writes: 1, with 0 new labels
+    Reads while trustworthy: 0 right, 0 uncertain, 0 wrong
+    Reads while in doubt: 1 right, 0 uncertain, 1 wrong
+    In doubt from tick 4, and after 0 writes, trustworthy again at tick 11
+    In doubt from tick 12, and after 0 writes, NOT trustworthy yet, since too few controllers hold the latest tariff
+
+    """)
+}

@@ -96,6 +96,7 @@ fn explain(doubt: Doubt) -> Text {
     :leftover(:controller(id)) => "controller {id} has a leftover version"
     :leftover(:network) => "a queued message has a leftover version"
     :late_replies => "replies from before the fault may still arrive"
+    :too_few_copies => "too few controllers hold the latest tariff"
   }
 }
 
@@ -127,6 +128,7 @@ fn describe(event: Event) -> Text {
     :corrupted(:garble(count)) =>
       "FAULT: {count.with_noun("queued message is", "queued messages are")} garbled"
     :trusted => "RECOVERED: reads that begin from now on are trustworthy"
+    :doubted(:too_few_copies) => "DOUBT: after a swap, a read could miss the latest tariff"
     :doubted(doubt) => "DOUBT: the writer's record no longer covers everyone: {explain(doubt)}"
     :ended(none) => "the run ends, and reads are trustworthy"
     :ended(some(doubt)) => "the run ends, and reads aren't trustworthy: {explain(doubt)}"

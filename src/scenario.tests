@@ -421,3 +421,30 @@ test "a swap doesn't clear a leftover on another controller, though it's the fac
 
   expect events.has(:trusted) == (id == 4)
 }
+
+test "swaps keep trust for as long as every majority has a controller with the tariff" {
+  controllers = each(2..=7)
+  swaps = each(1..controllers)
+  tariff = each(u32(0), 25)
+  var steps: List<Step> = [:start_write(tariff), :finish(0)]
+  for id in 1..=swaps { steps.push(:replace(id)) }
+
+  // A new controller's tariff is 0, so losing a write of 0 misleads nobody.
+  events = events_of(Setup { ..steady, controllers }, steps)
+  is_short = 2 * swaps > controllers and tariff != 0
+  expect events.has(:doubted(:too_few_copies)) == is_short
+  expect events.last() == :ended(if is_short { :too_few_copies } else { none })
+}
+
+test "one swap is too many if the write reached a bare majority, and a write or a patrol mends that" {
+  heal: Step = each(:start_write(30), :wait(10))
+  var steps: List<Step> = [:unplug(1), :start_write(25), :finish(0), :replace(2), :plug(1), heal]
+  run = record(patrolled, steps)
+  expect run.ticks_of(:doubted(:too_few_copies)) == [4]
+  expect run.ticks_of(:trusted) == [if heal is :wait(_) { 11 } else { 8 }]
+}
+
+test "trust ends with a write that counted the old controller, and is on too few others" {
+  run = record(steady, [:unplug(1), :start_write(25), :wait(3), :replace(2), :finish(0)])
+  expect run.ticks_of(:doubted(:too_few_copies)) == [4]
+}

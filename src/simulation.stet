@@ -8,7 +8,7 @@ import ./noise { Noise }
 import ./register { Entry, Tariff }
 import ./rounds { ClusterSize, Outcome }
 import ./writer { Writer }
-import ./trust { Doubt, Sighting, Snapshot, Trust }
+import ./trust { Doubt, Outlook, Sighting, Snapshot, Trust }
 import ./versions { Version }
 
 // `patrol` is the number of ticks from one patrol to the next. With 0, there are none.
@@ -194,6 +194,7 @@ pub fn Simulation.tick(edit self) {
   }
 
   @now += 1
+  floor = @history.floor
   arrived = @network.deliver(@now)
   for envelope in arrived {
     // This is why a trusted tick with no new version needs no review.
@@ -208,8 +209,10 @@ pub fn Simulation.tick(edit self) {
 
   if @is_patrolling() and @now % @patrol_period == 0 and @is_idle(writer_id) { @patrol() }
 
-  // Apart from a fault, only a new version can end a trusted period.
-  if replace(edit @has_issued, false) or @trust.since is none { @review_trust() }
+  // Apart from a fault or a swap, only a new version can end a trusted period, or the end of an
+  // operation, which may have counted a controller that's since been replaced.
+  may_be_short = @swaps > 0 and @history.floor != floor
+  if replace(edit @has_issued, false) or may_be_short or @trust.since is none { @review_trust() }
 }
 
 fn Simulation.patrol(edit self) {
@@ -312,7 +315,51 @@ fn Simulation.snapshot(self) -> Snapshot {
   }
 
   held = @nodes.map(node => node.controller.held)
-  Snapshot { sightings, held, is_writing: not @is_idle(writer_id), lack: @lack() }
+  Snapshot {
+    sightings,
+    held,
+    is_writing: not @is_idle(writer_id),
+    lack: @lack(),
+    outlooks: @outlooks(),
+  }
+}
+
+// For a read that begins now, and for each trusted one that has yet to choose its entry. Until the
+// first swap, no controller has gone back to an older entry without a fault, so none is at risk.
+fn Simulation.outlooks(self) -> List<Outlook> {
+  if @swaps == 0 { return [] }
+
+  held: List<List<Entry>> = @nodes.map(node => [node.controller.held])
+  var outlooks: List<Outlook> = [
+    Outlook { allowed: @history.writes[@history.floor..], reports: held },
+  ]
+  for id, node in @nodes {
+    call = node.call else continue
+    if node.controller.role is :reader(role)
+        and role.phase == :collecting
+        and @trust.covers(call.began_at) {
+      reports = List.filled_by(@size(), sender => held[sender] + @answers_to(id, sender))
+      outlooks.push(Outlook { allowed: @history.writes[call.floor..], reports })
+    }
+  }
+
+  outlooks
+}
+
+// What one controller has told another's open round, whether or not that has arrived.
+fn Simulation.answers_to(self, id: Size, sender: Size) -> List<Entry> {
+  round = @nodes[id].controller.round()
+  var answers = List<Entry>()
+  if round.replies[sender] is some(counted) { answers.push(counted) }
+  for envelope in @network.queue {
+    if (envelope.sender, envelope.recipient, envelope.asker) == (sender, id, @nodes[id].serial)
+        and envelope.message is :reply(reply)
+        and reply.tag == round.tag {
+      answers.push(reply.held)
+    }
+  }
+
+  answers
 }
 
 // What the writer would have to do next for trust to come back. With patrols, it may not be a

@@ -563,3 +563,44 @@ test "a new controller answers a request that was queued for the old one" {
   simulation.wait(2)
   expect Journal.events.last() == :wrote(simulation.nodes[2].controller.held)
 }
+
+test "trust ends with a read that counted the old controller, and is on too few others" {
+  // The write gets no further than controller 1, and the read passes it on to controller 2.
+  var simulation = storing()
+  simulation.network.queue.retain(envelope => envelope.recipient == 1)
+  simulation.unplug(0)
+  simulation.start_read(1)
+  simulation.wait(3)
+  simulation.replace_reader(2)
+  expect simulation.trust.since is not none
+  simulation.tick()
+  expect answers(Journal.events) == [:right(1_000_000)]
+  expect Journal.events.last() == :doubted(:too_few_copies)
+}
+
+test "a swap ends trust in an open read that has an old answer from a controller that's caught up" {
+  // Controller 1 misses the write. It has only its own answer, or that's still on its way.
+  var simulation = steady()
+  simulation.unplug(1)
+  simulation.start_write(25)
+  simulation.wait(4)
+  simulation.plug(1)
+  simulation.start_read(1)
+  simulation.network.queue.retain(envelope => envelope.recipient == 1)
+  simulation.wait(each(1, 2))
+  simulation.nodes[1].controller.held = simulation.nodes[0].controller.held
+  simulation.unplug(0)
+  simulation.replace_reader(2)
+  expect Journal.events.last() == :doubted(:too_few_copies)
+
+  // Reads that begin later are safe, so trust is back at once, but not for this one. Here the new
+  // controller is the next to answer it.
+  simulation.network.queue.retain(
+    envelope => envelope.sender == 1 and envelope.message is :reply(_)
+  )
+  simulation.network.send(simulation.now, 1, 2, :request(1, :query))
+  simulation.wait(6)
+  expect simulation.trust.since is not none
+  expect Journal.events.last()
+    == :answered(Reading { reader: 1, began_at: 4, answer: :wrong(0), was_trusted: false })
+}

@@ -1,19 +1,25 @@
 // Decides when reads are trustworthy, by looking inside every controller and message at once, as
 // only a simulator can. It doesn't go by how reads have turned out, since a run of right ones says
 // nothing about a rival that's still hidden. The controllers never consult it.
-import ./register { Entry }
+import ./register { Entry, Tariff }
 
 pub type Place = controller(id: Size) | network
 
 // Every entry that could still affect a read, and where it is.
 pub data Sighting { place: Place, entry: Entry }
 
+// What lies ahead of a read: the tariffs that it may rightly return, and for each controller, the
+// entries that it could be counted with, short of catching up.
+pub data Outlook { allowed: List<Tariff>, reports: List<List<Entry>> }
+
 // `lack` is the doubt to give if no write, or nothing that stands in for one, is on a majority.
+// `outlooks` is for the reads that a swap may have put at risk.
 pub data Snapshot {
   sightings: List<Sighting>,
   held: List<Entry>,
   is_writing: Bool,
   lack: Doubt = :needs_write,
+  outlooks: List<Outlook> = [],
 }
 
 pub type Doubt =
@@ -22,6 +28,7 @@ pub type Doubt =
   | needs_repair     // The same, but a repair is open.
   | leftover(Place)  // An entry there is one that later versions aren't sure to beat.
   | late_replies     // Replies from before the fault may be on their way, with tags that now match.
+  | too_few_copies   // Since a swap, a majority could give a read nothing but out-of-date entries.
 
 // `sound` has the entries that were made for real writes or repairs, or sent in a patrol, since the
 // last fault, and that every later one has beaten. So among themselves, they're in the order that
@@ -77,17 +84,32 @@ pub spec fn Trust.is_written(self, held: [Entry], is_writing: Bool) -> Bool {
     and 2 * held.count(entry => entry == latest) > held.size
 }
 
-// Why reads aren't trustworthy, if they aren't. Trust lasts for as long as every entry is sound. To
-// come back, it also needs the last write on a majority, since rivals may have undone it there.
+// Whether a majority could report nothing newer than an entry whose tariff is out of date.
+pub fn Trust.could_mislead(self, outlook: Outlook) -> Bool {
+  @sound.any(stale => {
+    behind = outlook.reports.count(entries => entries.any(entry => stale.covers(entry)))
+    2 * behind > outlook.reports.size and not outlook.allowed.has(stale.tariff)
+  })
+}
+
+// Why reads aren't trustworthy, if they aren't. Trust lasts for as long as every entry is sound,
+// and swaps leave enough copies. To come back, it also needs the last write on a majority, since
+// rivals may have undone it there.
 pub fn Trust.doubt(self, now: Int, snapshot: Snapshot) -> Doubt? {
   latest = @sound.last() else return snapshot.lack
   if snapshot.sightings.first_where(sighting => not @sound.has(sighting.entry)) is some(found) {
     return :leftover(found.place)
   }
 
-  if @since is not none { return none }
+  shortage: Doubt? = if snapshot.outlooks.any(outlook => @could_mislead(outlook)) {
+    :too_few_copies
+  } else {
+    none
+  }
+
+  if @since is not none { return shortage }
   holders = snapshot.held.count(entry => entry == latest)
-  if snapshot.is_writing or 2 * holders <= snapshot.held.size { return snapshot.lack }
+  if snapshot.is_writing or 2 * holders <= snapshot.held.size { return shortage else snapshot.lack }
   if now < @drained_at { :late_replies } else { none }
 }
 
@@ -97,8 +119,11 @@ pub fn Trust.review(edit self, now: Int, snapshot: Snapshot) -> Doubt? {
   claim (result is none)
     == (not (old @sound).is_empty()
       and (every seen in snapshot.sightings { (old @sound).has(seen.entry) })
-      and (old @since is not none
-        or ((old self).is_written(snapshot.held, snapshot.is_writing) and now >= @drained_at)))
+      and if old @since is not none {
+        not snapshot.outlooks.any(outlook => (old self).could_mislead(outlook))
+      } else {
+        (old self).is_written(snapshot.held, snapshot.is_writing) and now >= @drained_at
+      })
 
   // Trust is never backdated, and a review makes nothing sound, and forgets nothing that's in
   // sight.
