@@ -448,3 +448,39 @@ test "trust ends with a write that counted the old controller, and is on too few
   run = record(steady, [:unplug(1), :start_write(25), :wait(3), :replace(2), :finish(0)])
   expect run.ticks_of(:doubted(:too_few_copies)) == [4]
 }
+
+test "trusted reads are right whatever is swapped or unplugged, and traffic restores trust" (
+  controllers: rounds.ClusterSize,
+  seed: u64,
+) {
+  has_faults = each(false, true)
+  var rng = random.stream(seed, 2), steps = List<Step>()
+  for step in random_steps(seed, controllers) {
+    if has_faults or step is not :corrupt(_) { steps.push(step) }
+    while rng.below(3) == 0 { steps.push(:replace(rng.between(1, controllers - 1))) }
+  }
+
+  for id in 0..controllers { steps.push(:plug(id)) }
+  steps.push(:traffic(20))
+
+  events = events_of(Setup { ..cluster(controllers, seed), patrol: 10 * rng.below(2) }, steps)
+  expect_trusted_reads_right(events)
+  expect events.last() == :ended(none)
+}
+
+test "with an even number of controllers, one swap between writes causes no doubt, however busy" (
+  seed: u64,
+) {
+  controllers = each(2, 4, 6)
+  var rng = random.new(seed), steps = List<Step>()
+  for _ in 0..10 {
+    id = rng.between(1, controllers - 1)
+    steps += [:traffic(2), :start_read(id), :wait(rng.below(8)), :replace(id), :start_read(id)]
+    steps.push(:finish(id))
+  }
+
+  // Half of them are enough to meet every majority, so a write has a copy to spare.
+  events = events_of(cluster(controllers, seed, loss: 0), steps)
+  expect_trusted_reads_right(events)
+  expect not events.any(event => event is :doubted(_))
+}

@@ -372,6 +372,7 @@ type Auditor {
   trusted_reads: Int = 0,
   events_heard: Size = 0,
   has_tariff: Bool = true,
+  swapped_in_write: Set<Size> = Set(),
 }
 
 data OpenRead { oldest_allowed: Tariff, is_trusted: Bool }
@@ -381,6 +382,7 @@ fn Auditor.start(edit self, edit simulation: Simulation, id: Size) {
     tariff = u32(1_000_000 + @asked.size)
     @asked.push(tariff)
     @has_tariff = true
+    @swapped_in_write = Set()
     simulation.start_write(tariff)
   } else {
     @open_reads[id] = OpenRead { oldest_allowed: @newest_known, is_trusted: @is_trusted }
@@ -404,13 +406,22 @@ fn Auditor.hear(edit self, simulation: Simulation, event: Event) {
     :trusted => @is_trusted = true
     :wrote(written) => {
       expect written.tariff == @asked.last()
-      holders = simulation.nodes.count(node => node.controller.held == written)
+
+      // A controller may report holding it, and then be replaced.
+      holders = List.filled_by(simulation.size(), id => id).count(id => {
+        simulation.nodes[id].controller.held == written or @swapped_in_write.has(id)
+      })
+
       if @is_trusted { expect 2 * holders > simulation.size() }
       @newest_known = written.tariff
     }
     :rival_reported(_, _) => expect @has_tariff and not @is_trusted
     :repaired(repaired) => expect @has_tariff and repaired.tariff == @asked.last()
     :lost_tariff => expect not @has_tariff
+    :replaced(id) => {
+      _ = @open_reads.swap_remove(id)
+      @swapped_in_write.add(id)
+    }
     :answered(reading) => @check(reading)
     else => {}
   }
@@ -513,6 +524,29 @@ test "the audit holds with patrols too, and trust comes back with no write" (
   while auditor.trusted_reads < wanted {
     expect simulation.now < 20_000
     auditor.run(edit simulation, edit rng, 1 + rng.below(20), writes: not auditor.has_tariff)
+  }
+}
+
+test "the audit holds while readers are swapped, and trust comes back when that stops" (
+  controllers: SmallCluster,
+  seed: u64,
+) {
+  var rng = random.stream(seed, 1), auditor = Auditor {}
+  conditions = Conditions { max_delay: rng.between(1, 20), loss: rng.below(30) }
+  patrol = each(0, 15)
+  var simulation = Simulation(Setup { controllers, conditions, seed, patrol })
+  for _ in 0..60 {
+    auditor.run(edit simulation, edit rng, rng.below(20), writes: rng.below(3) > 0)
+    if rng.below(20) == 0 { auditor.corrupt(edit simulation, edit rng) }
+    simulation.replace_reader(rng.between(1, controllers - 1))
+    auditor.catch_up(simulation)
+  }
+
+  wanted = auditor.trusted_reads + 10
+  while auditor.trusted_reads < wanted {
+    expect simulation.now < 20_000
+    writes = patrol == 0 or not auditor.has_tariff
+    auditor.run(edit simulation, edit rng, 1 + rng.below(20), writes: writes)
   }
 }
 

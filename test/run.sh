@@ -40,3 +40,12 @@ expect_text out 'Repairs: 0'
 expect_text out 'trustworthy again'
 echo 'write 25' | "$PROGRAM" play - -q -n 15 --loss 99 > out
 expect_text out 'Writes: 1,'
+
+# In the largest cluster, every reader is swapped again and again in traffic, long after the factory's
+# label would be forgotten, and no trusted read suffers.
+for _ in $(seq 1 100); do
+  for id in $(seq 1 14); do printf 'traffic 1\nreplace %s\n' "$id"; done
+done > swaps
+{ echo 'traffic 600'; cat swaps; echo 'traffic 20'; } | "$PROGRAM" play - -n 15 --loss 30 > out
+expect_text out 'Writes: 2020,'
+expect_text out 'the run ends, and reads are trustworthy'
