@@ -56,7 +56,7 @@ anyone, and so wouldn't be as it left the factory.
   that the writer keeps for patrols.
 - Reads are judged by tariffs alone, so one whose tariff was written more than once is taken for the
   earliest write that fits. If it began in doubt and ends in trust, it only holds later reads to the
-  first write of that tariff that wasn't out of date at the last fault.
+  first write of that tariff that wasn't out of date at the last fault, or DOUBT after a swap.
 - Any fault ends trust, even a harmless one, except a `garble` that finds no messages.
 - `traffic` makes each tariff one more than the last one written.
 - With patrols on, an idle writer asks everyone to store its last entry at each multiple of the period,

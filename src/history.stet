@@ -3,7 +3,7 @@ import ./register { Tariff }
 
 // `writes` has the factory's tariff, and then that of each write that has begun. `floor` is the
 // position there of the newest one that's known to have taken effect, and `floor_at_fault` is
-// what that was at the last fault.
+// what that was at the last fault, or when trust last ended after a swap.
 pub type History {
   pub readonly writes: List<Tariff>,
   pub readonly floor: Size = 0,

@@ -291,7 +291,12 @@ fn Simulation.review_trust(edit self) {
 
   was_trusted = @trust.since is not none
   match @trust.review(@now, @snapshot()) {
-    some(doubt) => if was_trusted { @note(:doubted(doubt)) }
+    some(doubt) => if was_trusted {
+      // As after a fault, `judge` looks back no further than this. If a lucky read then rules out
+      // too much, the outlooks show it.
+      if @swaps > 0 { @history.note_fault() }
+      @note(:doubted(doubt))
+    }
     none => if not was_trusted { @note(:trusted) }
   }
 }

@@ -638,3 +638,20 @@ test "a swap ends trust in an open read that has an old answer from a controller
   expect Journal.events.last()
     == :answered(Reading { reader: 1, began_at: 4, answer: :wrong(0), was_trusted: false })
 }
+
+// Like the test for faults, this relies on the limit on steps, so don't give it a time limit.
+test "recoveries from swaps are no slower after a million writes" {
+  var simulation = steady()
+  for _ in 0..1_000_000 { simulation.history.begin_write(0) }
+  simulation.start_write(1)
+  simulation.wait(4)
+
+  for tariff in 2..=20_000 {
+    for id in [1, 2] { simulation.replace_reader(id) }
+    simulation.start_write(u32(tariff))
+    simulation.wait(3)
+    simulation.start_read(1)
+    simulation.wait(4)
+    expect simulation.trust.since == simulation.now - 3
+  }
+}
