@@ -10,8 +10,8 @@ pub data Conditions { max_delay: Delay, loss: LossPercent }
 
 // `asker` is the serial number of the controller that made the request, and a reply repeats it. A
 // new controller uses the same tags as the one that it replaces, so only this tells their replies
-// apart.
-pub data Envelope { sender: Size, recipient: Size, due: Int, message: Message, asker: Int = 0 }
+// apart. The addresses are bytes because an envelope of more than 128 bytes is slower to move.
+pub data Envelope { sender: u8, recipient: u8, due: Int, message: Message, asker: Int = 0 }
 
 pub type Network {
   pub readonly conditions: Conditions,
@@ -42,12 +42,15 @@ pub fn Network.send(
   // The message is lost, or else it's queued as it is, and is due within the longest delay.
   claim @queue == old @queue
     or (@queue.last() is some(sent)
-      and @queue == old @queue + [Envelope { sender, recipient, due: sent.due, message, asker }]
+      and @queue
+        == old @queue + [
+          Envelope { sender: u8(sender), recipient: u8(recipient), due: sent.due, message, asker },
+        ]
       and now < sent.due <= now + @conditions.max_delay)
 
   if not @is_plugged(sender) or @rng.below(100) < @conditions.loss { return }
   due = now + @rng.between(1, @conditions.max_delay)
-  @queue.push(Envelope { sender, recipient, due, message, asker })
+  @queue.push(Envelope { sender: u8(sender), recipient: u8(recipient), due, message, asker })
 }
 
 // Removes the messages that are due, and returns those whose recipient is plugged in.
