@@ -97,6 +97,22 @@ pub fn Simulation.plug(edit self, id: Size) {
 pub fn Simulation.replace_reader(edit self, id: Size) {
   require id != writer_id
 
+  // The new controller is as it left the factory, and nobody is waiting for its answer.
+  claim @nodes[id].call is none and @nodes[id].controller.held == register.factory_entry
+  claim @nodes[id].controller.role is :reader(role)
+    and role.phase == :idle
+    and role.round.tag == 0
+    and role.round.replies == List.filled(@size(), none)
+
+  // No other controller changes, nor any message, nor who's plugged in.
+  claim @nodes.size == (old @nodes).size
+    and every other, node in @nodes { other == id or node == (old @nodes)[other] }
+
+  claim identical(@network, old @network) and @now == old @now
+
+  // It never grants trust, or begins a trusted period again.
+  claim @trust.since is none or @trust.since == old @trust.since
+
   @swaps += 1
   @nodes[id] = Node { controller: Controller(id, @size()), serial: @swaps }
   @note(:replaced(id))
@@ -408,6 +424,12 @@ fn Simulation.hand_over(edit self, envelope: Envelope) {
     and not last.covers(seen.held)
   claim if was.phase == :idle and not shows_rival {
     @writer().phase == :idle and @writer().issuer.latest == was.issuer.latest
+  }
+
+  // A reply to a controller that has been replaced changes nothing.
+  claim if envelope.message is :reply(_)
+      and envelope.asker != (old @nodes)[envelope.recipient].serial {
+    identical(self, old self)
   }
 
   id = envelope.recipient

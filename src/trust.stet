@@ -2,6 +2,7 @@
 // only a simulator can. It doesn't go by how reads have turned out, since a run of right ones says
 // nothing about a rival that's still hidden. The controllers never consult it.
 import ./register { Entry, Tariff }
+import ./rounds { Round }
 
 pub type Place = controller(id: Size) | network
 
@@ -66,6 +67,11 @@ pub fn Trust.note_issued(edit self, entry: Entry) {
 // sound one beats it. But a swap doesn't clear another copy of it, which is left over from before a
 // fault.
 pub fn Trust.note_swap(edit self, id: Size, snapshot: Snapshot) {
+  // It doesn't stand in for a write, and makes nothing else sound.
+  claim @since == old @since and @drained_at == old @drained_at
+  claim @sound.last() == (old @sound).last()
+  claim every entry in @sound { entry == register.factory_entry or (old @sound).has(entry) }
+
   factory = register.factory_entry
   if snapshot.sightings.any(seen => seen.entry == factory and seen.place != :controller(id)) {
     return
@@ -90,6 +96,25 @@ pub fn Trust.could_mislead(self, outlook: Outlook) -> Bool {
     behind = outlook.reports.count(entries => entries.any(entry => stale.covers(entry)))
     2 * behind > outlook.reports.size and not outlook.allowed.has(stale.tariff)
   })
+}
+
+// The harm that this rules out: whichever majority answers, the reader picks no out-of-date tariff.
+pub proof fn no_quorum_misleads(trust: Trust, outlook: Outlook, round: Round, chosen: Entry) {
+  require not trust.could_mislead(outlook)
+  require round.has_quorum(), round.replies.size == outlook.reports.size
+  require every id, reply in round.replies {
+    if reply is some(held) { outlook.reports[id].has(held) }
+  }
+
+  require register.newest(round.answers()) == chosen, trust.sound.has(chosen)
+  claim outlook.allowed.has(chosen.tariff)
+
+  prove every id, reply in round.replies {
+    if reply is not none { outlook.reports[id].any(entry => chosen.covers(entry)) }
+  }
+
+  prove round.replies.count(reply => reply is not none)
+    <= outlook.reports.count(entries => entries.any(entry => chosen.covers(entry)))
 }
 
 // Why reads aren't trustworthy, if they aren't. Trust lasts for as long as every entry is sound,
