@@ -109,10 +109,6 @@ pub proof fn no_quorum_misleads(trust: Trust, outlook: Outlook, round: Round, ch
   require register.newest(round.answers()) == chosen, trust.sound.has(chosen)
   claim outlook.allowed.has(chosen.tariff)
 
-  prove every id, reply in round.replies {
-    if reply is not none { outlook.reports[id].any(entry => chosen.covers(entry)) }
-  }
-
   prove round.replies.count(reply => reply is not none)
     <= outlook.reports.count(entries => entries.any(entry => chosen.covers(entry)))
 }
