@@ -6,8 +6,8 @@ trustworthy. In two cases that would break rule 6, so the rule wins: the swap is
 follows, and the summary has that period of doubt.
 - *Too few copies are left.* With `-n 3`, after `write 25`, `replace 1`, `replace 2` and `unplug 0`, a
   read returns 0. One swap is enough if the write had reached only a bare majority.
-- *The versions in use don't beat L1.0,* as after 512 writes, or after some scrambles of the writer. A
-  read that includes the new controller is then uncertain, or wrong.
+- *The versions in use don't beat L1.0,* as from the 528th write on, or after some scrambles of the
+  writer. A read that includes the new controller is then uncertain, or wrong.
 
 To keep trust there too, a new controller would have to be given the current entry before it answers
 anyone, and so wouldn't be as it left the factory.

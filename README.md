@@ -91,6 +91,31 @@ Patrols can't heal:
   than before.
 - **The reads that come first.** Until recovery, they may be wrong and spread garbage, as at tick 51.
 
+## Swapping a controller
+`replace C` takes no ticks. The new reader holds tariff 0 as L1.0, is unplugged if the old one was, and
+catches up from writes, reads and patrols. A swap isn't a fault, and reads stay trustworthy, unless it
+could make one go wrong. Then a DOUBT line says so:
+- **Too few copies are left,** so that a majority could miss the latest tariff. Let the others catch up
+  before each swap. Here the first swap is safe, and so is the second, but not the third:
+
+      $ printf 'write 25\nreplace 1\nread 1\nreplace 2\nreplace 1\nread 2\n' |
+          tmp/main play - -n 3 --loss 0 --delay 1
+           4  wrote 25 as L1.1
+           4  controller 1 is replaced
+           8  controller 1 read 25 (began at 4)
+           8  controller 2 is replaced
+           8  controller 1 is replaced
+           8  DOUBT: after a swap, a read could miss the latest tariff
+          11  RECOVERED: reads that begin from now on are trustworthy
+          12  controller 2 read 25 (began at 8)
+          …
+
+- **The writer has forgotten label L1,** from the 528th write on, or after some scrambles. The new
+  controller is then a rival, like one that was away for too long, until a write or a repair beats it.
+
+A new controller uses the old one's tags again, so each reply is addressed to the serial number that
+asked for it. Real controllers would need that too.
+
 ## What's proved
 **Of a controller,** one message at a time, whatever its memory and the message contain:
 - A new label can always be made, and beats every label in the writer's record. The record takes in
@@ -127,14 +152,20 @@ don't cover the network, so that no reply outlives the 65,536 tags is only argue
   before any. Only `scramble 0` could change that, if its garbage had the right checksum.
 - A patrol sends nothing but the writer's last entry, and uses up no version. An idle writer makes none
   and stays idle, whatever message it gets, unless that's a reply that shows a rival.
+- A swap leaves a factory reader with no operation open. It changes no other controller, no queued
+  message and no plug, and never grants trust. A reply to another serial number changes nothing.
+- If the check for too few copies passes, then whichever majority answers with the entries that it was
+  given, the newest of them, unless it's a leftover, has a tariff that the read may return.
 - A read's tariff is called right exactly if it's among the writes that the history allowed when the
   read began. It then rules out older writes for later reads (NOTES.md has the case of a repeated tariff).
 - The report remembers any trustworthy read that isn't right, and the exit code is then 1.
 
 These stop at the bookkeeping that feeds them, which is only tested: which versions count as made for a
-real write or repair since the fault, or as sent in a patrol, and so aren't leftovers; that the history
-hears of each write and read; which reads count as trustworthy; that each verdict reaches the report;
-and that the exit code is taken from that same report.
+real write or repair since the fault, or as sent in a patrol, and so aren't leftovers, and when a new
+controller's version isn't one; when the check for too few copies runs, and what it's given; that
+messages get the right serial numbers; that the history hears of each write and read; which reads count
+as trustworthy; that each verdict reaches the report; and that the exit code is taken from that same
+report.
 
 ## What's checked as it runs
 - That trustworthy reads are right. The simulator judges every read, and exits with 1 if one isn't.
@@ -143,7 +174,8 @@ and that the exit code is taken from that same report.
 
 ## What's only tested
 - That trustworthy reads are right in every run. One test audits each verdict of random runs against a
-  record of its own, on networks with fast and slow links.
+  record of its own, on networks with fast and slow links, and with swaps.
+- That a swap keeps trust while enough copies are left, and that runs without one are unaffected.
 - That further writes restore trust once every controller is in reach. With no loss and a quiet
   network, two are enough. With loss there's no fixed number.
 - That patrols restore trust with no write once every controller is in reach, unless the writer has lost
