@@ -117,26 +117,29 @@ A new controller uses the old one's tags again, so each reply is addressed to th
 asked for it. Real controllers would need that too.
 
 ## What's proved
-**Of a controller,** one message at a time, whatever its memory and the message contain:
+The proofs cover single steps. That trustworthy reads are right in a whole run, and that trust comes back
+in the end, are only tested.
+
+**Of a controller,** one message at a time, whatever its memory and the message contain. A *quorum* is
+the majority that answered one round of requests.
 - A new label can always be made, and beats every label in the writer's record. The record takes in
   each rival that a reply shows, and only loses its oldest labels. While replies show nothing new, it
   loses none, except one when the writer retires its own label.
 - The writer stores the tariff that it was asked for. Its version beats the writer's last one, its
   record and all that its quorum reported, even with full counters.
-- Labels and the record are arrays of a fixed size. No message makes a counter overflow, or a
-  controller crash.
+- Labels and the record are arrays of a fixed size. Taking in a message never makes a counter overflow,
+  or a controller crash. That starting a repair afterward can't crash is only tested.
 - A reader goes on with its quorum's single newest version, and reports uncertainty if there's none.
-  It returns that tariff exactly when a majority has answered its write-back, each with that version
-  or a newer one.
+  It asks everyone to store that entry, and returns the tariff exactly when a majority has answered,
+  each holding that entry or a newer one.
 - A write is done exactly when a majority has answered its store, each holding that very entry.
 - Each round begins with no replies and the next tag, and counts only replies with that tag, one for
   each controller. Any two majorities share a controller.
 - A controller takes each newer version that it's asked to store, and gives up its own for nothing
   else. It reports what it holds, and passes on just what its reader or writer decided.
-- The writer patrols only while it's idle and its checksum fits, and with the entry of its last
-  finished write or repair. Under the same conditions, it starts a repair exactly if it's shown a rival
-  of that entry, and with that entry's tariff. No reply changes the tariff that it keeps for them, or
-  brings back one that it has lost.
+- The writer starts a patrol or a repair only while it's idle and hasn't lost its tariff. A patrol has the
+  entry of its last finished write or repair. A repair starts exactly if it's shown a rival of that entry,
+  and has the same tariff. No reply changes that tariff, or brings back one that was lost.
 
 These take "beats" as the code defines it. That no two versions beat each other is proved, and the rest
 of that definition is tested. They say what controllers *reported*, and a garbled reply can lie. They
@@ -145,32 +148,34 @@ don't cover the network, so that no reply outlives the 65,536 tags is only argue
 **Of the simulator:**
 - Every fault ends trust, except a `garble` that hits nothing. Garbage that's made for a message
   differs from it.
-- Trust comes back at the first tick when nothing held, queued or in an open operation is a leftover,
-  the writer is idle, a majority holds the entry of the last write, repair or patrol, and a round trip
-  has passed since the fault. For as long as it lasts, there's no leftover.
-- The tariff that the writer keeps for patrols and repairs is the last one that it was asked for, or 0
-  before any. Only `scramble 0` could change that, if its garbage had the right checksum.
-- A patrol sends nothing but the writer's last entry, and uses up no version. An idle writer makes none
-  and stays idle, whatever message it gets, unless that's a reply that shows a rival.
+- Trust comes back at the first tick when there's no leftover anywhere, the writer is idle, a majority
+  holds the entry of the last write, repair or patrol, and a round trip has passed since the fault. For
+  as long as it lasts, there's no leftover.
+- If the writer has a tariff for patrols and repairs, it's the last one that it was asked for, or 0 before
+  any, unless `scramble 0` has fooled its checksum. That nothing but `scramble 0` makes it lose its
+  tariff is only tested.
+- A patrol sends nothing but the writer's last entry, and uses up no version. An idle writer stays idle
+  and makes no version, unless a reply shows it a rival.
 - A swap leaves a factory reader with no operation open. It changes no other controller, no queued
-  message and no plug, and never grants trust. A reply to another serial number changes nothing.
-- If the check for too few copies passes, then whichever majority answers with the entries that it was
-  given, the newest of them, unless it's a leftover, has a tariff that the read may return.
-- A read's tariff is called right exactly if it's among the writes that the history allowed when the
-  read began. It then rules out older writes for later reads (NOTES.md has the case of a repeated tariff).
-- The report remembers any trustworthy read that isn't right, and the exit code is then 1.
+  message and no plug, and never grants trust. A controller ignores replies to any other serial number.
+- If the check for too few copies passes and there's no leftover, no majority can give a read an
+  out-of-date tariff from the entries that were checked.
+- A read's tariff is called right exactly if the simulator's history has it, and didn't count it as out of
+  date when the read began. Later reads may then not be older (NOTES.md has the case of a repeated tariff).
+- If the report is told of a trustworthy read that isn't right, it gives exit code 1.
 
-These stop at the bookkeeping that feeds them, which is only tested: which versions count as made for a
-real write or repair since the fault, or as sent in a patrol, and so aren't leftovers, and when a new
-controller's version isn't one; when the check for too few copies runs, and what it's given; that
-messages get the right serial numbers; that the history hears of each write and read; which reads count
-as trustworthy; that each verdict reaches the report; and that the exit code is taken from that same
-report.
+These rely on the simulator's bookkeeping, which is only tested:
+- Which versions count as leftovers, after a fault or a swap.
+- When the check for too few copies runs, and which entries it's given.
+- That a new controller gets a new serial number, and that messages carry the right one.
+- That the history has every write, and counts older tariffs as out of date once a write has finished.
+- Which reads count as trustworthy, and that every read is judged and reaches the report that sets the
+  exit code.
 
 ## What's checked as it runs
 - That trustworthy reads are right. The simulator judges every read, and exits with 1 if one isn't.
 - That a reply's sender is in the cluster, and that a busy controller is given no new operation. The
-  simulator isn't proved free of crashes, as a controller's handling of a message is.
+  simulator isn't proved free of crashes.
 
 ## What's only tested
 - That trustworthy reads are right in every run. One test audits each verdict of random runs against a
