@@ -44,3 +44,43 @@ In a scratch copy I made four slips at once, and all 154 claims were still prove
 starts a repair, a `max-counter` that makes the writer lose its tariff, a new controller with serial
 number 0, and a finished write that doesn't make the one before it out of date. The program has none of
 them, but README.md could be read as ruling them out by proof.
+
+## 2027-01-09, second review, of 0bd779e: two bugs
+Both break a promise in NOTES.md. In both the simulator prints DOUBT, and no trusted read fails. Steps are
+separated by commas here, and options that aren't given have their defaults.
+
+### Bugs, worst first
+1. **Swaps can lose the tariff for good, though the writer is untouched and everyone is in reach.**
+   - *Input:* `write 25, wait 50, replace 1, replace 2, idle 100000`, with `-n 3 --seed 21`. With `idle 1000`,
+     36 of the first 500 seeds never read 25. It needs no luck with `-n 3 --loss 0 --delay 1` and
+     `start write 25, wait 2, unplug 0, wait 1, plug 0, wait 9, replace 1, replace 2, idle 100000`.
+   - *Right answer:* reads return 25 again, and trust comes back. NOTES.md says "After a swap has left too few
+     copies, trust needs no new write", and that a read can bring it back. The ticket also asks for no new write.
+   - *What it did:* it printed `wrote 25`, and then all 5,872 reads returned 0. The run ended "NOT trustworthy
+     yet, since too few controllers hold the latest tariff". A new write heals it, and so does `--patrol 20`.
+     This goes beyond gap 2 above, where the writer still had the tariff but was unplugged.
+2. **A controller can't always be away for 512 writes.** This is minor: the worst that I saw was two writes short.
+   - *Input:* `traffic 16, unplug 2, traffic 512, plug 2, unplug 1, read 2`, with `-n 3 --seed 11`.
+   - *Right answer:* it reads 528, with no doubt. NOTES.md says "A controller may be away for 512 writes", and
+     README.md adds "without causing doubt, if the others stay". They do stay, and there's no fault or swap.
+   - *What it did:* it printed DOUBT, and the read was uncertain. The first three steps end trust for 125 of
+     the first 500 seeds with the default options, and for 71 with `-n 3 --loss 0 --delay 1`.
+     `traffic 17, unplug 2, traffic 511` does so with `-n 3 --seed 80`.
+
+### For the owner to decide
+7. **A scramble of the writer that has healed can still spoil a later swap.** README.md says "after some
+   scrambles", and it's about one in six. After `traffic 20, wait 50, scramble 0, write 30, wait 50, write 35,
+   wait 50, write 40, wait 50`, the steps `replace 1, idle 200` give uncertain reads and end in doubt for 81 of
+   the first 500 seeds. Without the swap, none does.
+
+### What else I tried
+All on the built program, and with nothing more found:
+- 40,000 random scripts, with delays to 60 and loss to 85%, whose 7.7 million reads I judged from the timeline
+  by a checker of my own. It also checked each repair's tariff, the reports of a lost tariff, the periods of
+  doubt and the summary. It disagreed in 15 runs, each by its own mistake about `traffic` after a dropped write.
+- 12,000 runs with up to ten waves of faults. With no loss, two writes always healed them. So did patrols
+  when the writer wasn't scrambled, with at most three repairs.
+- 4,000 runs that swap the largest minority at once, 20 times over, with reads open. All kept trust.
+- `--patrol 1` with `--delay 1000` or `--loss 99`, waits of 31 million ticks in doubt, and 100,000 writes with a
+  read stuck open after a swap. None took over 9 s.
+- Scripts through a link, a loop of links and a pipe, closed input, full output, and repeated options.
