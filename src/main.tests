@@ -525,3 +525,36 @@ test "swaps that leave too few copies end trust, until the tariff spreads again"
 
     """)
 }
+
+test "the writer has a write whose store it missed, so swaps can't lose it" with scenarios {
+  script = "start write 25\nwait 2\nunplug 0\nwait 1\nplug 0\nwait 9\n"
+    + "replace 1\nreplace 2\nread 1\nread 2"
+  expect_played("-n 3", script, """
+         2  controller 0 is unplugged
+         3  controller 0 is plugged in
+         4  wrote 25 as L1.1
+        12  controller 1 is replaced
+        12  controller 2 is replaced
+        12  DOUBT: after a swap, a read could miss the latest tariff
+        15  RECOVERED: reads that begin from now on are trustworthy
+        16  controller 1 read 25 (began at 12)
+        20  controller 2 read 25 (began at 16)
+        22  the run ends, and reads are trustworthy
+
+    Writes: 1, with 0 new labels
+    Reads while trustworthy: 1 right, 0 uncertain, 0 wrong
+    Reads while in doubt: 1 right, 0 uncertain, 0 wrong
+    In doubt from tick 12, and after 0 writes, trustworthy again at tick 15
+
+    """)
+}
+
+test "reads bring back a write whose store to the writer was lost" with scenarios {
+  input = "write 25\nwait 50\nreplace 1\nreplace 2\nidle 1000"
+  with_tool(() => {
+    timeline = run_command("play - -n 3 --seed 21", input: input).stdout
+    (_, some(recovered)) = timeline.cut_text("RECOVERED") else panic("trust never came back")
+    expect recovered.contains(" read 25 ") and not recovered.contains(" read 0")
+    expect recovered.contains("the run ends, and reads are trustworthy")
+  })
+}
