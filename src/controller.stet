@@ -171,9 +171,11 @@ pub fn Controller.receive(edit self, sender: Size, message: Message) -> Action {
   claim if message is :request(tag, _) { result == :answer(:reply(Reply { tag, held: @held })) }
   claim @held == old @held or @held.version.beats((old @held).version)
 
-  // It takes each newer version that it's asked to store, and nothing else.
+  // It takes each newer version that it's asked to store or has finished writing, and nothing else.
   claim if message is :request(_, :store(offered)) and offered.version.beats((old @held).version) {
     @held == offered
+  } else if result is :finished(:written(done)) and done.version.beats((old @held).version) {
+    @held == done
   } else {
     @held == old @held
   }

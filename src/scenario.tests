@@ -484,3 +484,27 @@ test "with an even number of controllers, one swap between writes causes no doub
   expect_trusted_reads_right(events)
   expect not events.any(event => event is :doubted(_))
 }
+
+test "with no fault, reads alone bring back the last write and trust, whatever was swapped" (
+  controllers: rounds.ClusterSize,
+  seed: u64,
+) {
+  // One in `odds` of the readers is spared after the last write. With 0, none is.
+  odds = each(0, 3)
+  var rng = random.stream(seed, 2), steps = List<Step>()
+  for step in random_steps(seed, controllers) {
+    if step is not :corrupt(_) { steps.push(step) }
+    while rng.below(3) == 0 { steps.push(:replace(rng.between(1, controllers - 1))) }
+  }
+
+  for id in 0..controllers { steps.push(:plug(id)) }
+  steps += [:start_write(25), :finish(0), :wait(rng.below(10))]
+  for id in 1..controllers {
+    if odds == 0 or rng.below(odds) > 0 { steps.push(:replace(id)) }
+  }
+
+  steps += [:idle(600), :finish(1), :start_read(1)]
+  events = events_of(cluster(controllers, seed), steps)
+  expect_trusted_reads_right(events)
+  expect events.last() == :ended(none) and answers(events).last() == :right(25)
+}
