@@ -29,7 +29,11 @@ anyone, and so wouldn't be as it left the factory.
    no new write, unless the writer has lost its tariff.
 10. While no reply shows a rival, patrols use up no version, however long they run.
 11. A new controller keeps nothing of the old one's memory, and the swap changes no other controller's.
-12. Swaps have no effect on a run without `replace`: it prints what it did before there were any.
+12. Swaps have no effect on a run without `replace`. The rules here hold with or without one.
+13. From the moment that a write or a repair is done, the writer holds its entry, just as if it had been
+    asked to store it then.
+14. With no fault and nobody away for too long, swaps never lose a finished write: once everyone is in
+    reach, reads alone bring back the tariff and trust.
 
 ## Other rules
 - Between a fault and recovery, reads may be wrong, and one controller's garbage may spread to all of
@@ -51,7 +55,8 @@ anyone, and so wouldn't be as it left the factory.
 - A read is also uncertain if its write-back meets a version that's neither the chosen one nor newer.
 - Two tariffs under the newest version make a read uncertain.
 - A scrambled controller forgets the operation that it was asked for, and may carry out one that
-  nobody asked for. Its role and the cluster's size aren't scrambled, and nor is a message's address.
+  nobody asked for. If that's a write, the writer stores its entry at the end, as for any other. Its role
+  and the cluster's size aren't scrambled, and nor is a message's address.
 - `max-counter` leaves alone the versions that an open operation is working with, and the last entry
   that the writer keeps for patrols.
 - Reads are judged by tariffs alone, so one whose tariff was written more than once is taken for the

@@ -135,8 +135,9 @@ the majority that answered one round of requests.
 - A write is done exactly when a majority has answered its store, each holding that very entry.
 - Each round begins with no replies and the next tag, and counts only replies with that tag, one for
   each controller. Any two majorities share a controller.
-- A controller takes each newer version that it's asked to store, and gives up its own for nothing
-  else. It reports what it holds, and passes on just what its reader or writer decided.
+- A controller takes each newer version that it's asked to store, and so does the writer as it finishes
+  a write or a repair. It gives up its own for nothing else. It reports what it holds, and passes on
+  just what its reader or writer decided.
 - The writer starts a patrol or a repair only while it's idle and hasn't lost its tariff. A patrol has the
   entry of its last finished write or repair. A repair starts exactly if it's shown a rival of that entry,
   and has the same tariff. No reply changes that tariff, or brings back one that was lost.
@@ -181,6 +182,7 @@ These rely on the simulator's bookkeeping, which is only tested:
 - That trustworthy reads are right in every run. One test audits each verdict of random runs against a
   record of its own, on networks with fast and slow links, and with swaps.
 - That a swap keeps trust while enough copies are left, and that runs without one are unaffected.
+- That with no fault, reads alone bring back the last write and trust after any swaps.
 - That further writes restore trust once every controller is in reach. With no loss and a quiet
   network, two are enough. With loss there's no fixed number.
 - That patrols restore trust with no write once every controller is in reach, unless the writer has lost

@@ -214,7 +214,11 @@ pub fn Controller.receive(edit self, sender: Size, message: Message) -> Action {
       match progress {
         :waiting => :nothing
         :new_round => :broadcast
-        :finished(outcome) => :finished(outcome)
+        :finished(outcome) => {
+          // The majority may not include the writer, whose copy is the one that no swap can take.
+          if outcome is :written(done) { register.keep_newer(edit @held, done) }
+          :finished(outcome)
+        }
       }
     }
   }

@@ -554,7 +554,11 @@ test "reads bring back a write whose store to the writer was lost" with scenario
   with_tool(() => {
     timeline = run_command("play - -n 3 --seed 21", input: input).stdout
     (_, some(recovered)) = timeline.cut_text("RECOVERED") else panic("trust never came back")
-    expect recovered.contains(" read 25 ") and not recovered.contains(" read 0")
+    expect recovered.contains(" read 25 ")
+
+    // One read that began in doubt ends after the recovery.
+    expect recovered.lines().filter(line => line.contains(" read ") and not line.contains(" 25 "))
+      == ["    97  controller 1 read 0, which is WRONG (began at 85)"]
     expect recovered.contains("the run ends, and reads are trustworthy")
   })
 }
