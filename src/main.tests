@@ -562,3 +562,43 @@ test "reads bring back a write whose store to the writer was lost" with scenario
     expect recovered.contains("the run ends, and reads are trustworthy")
   })
 }
+
+// A script's lines that write each of these tariffs in turn.
+fn writes(from: Int, to: Int) -> Text {
+  List.filled_by(to - from + 1, at => "write {from + at}\n").join("")
+}
+
+test "in an older cluster, a swap spoils no read" with scenarios {
+  script = writes(1, 528) + "replace 1\nread 1\nreplace 2\nwrite 600\nread 2"
+  expect_played("-n 3 -q", script, """
+    Writes: 529, with 33 new labels
+    Reads while trustworthy: 2 right, 0 uncertain, 0 wrong
+
+    """)
+
+  with_tool(() => {
+    summary = run_command("play - -q", input: "traffic 528\nwait 9\nreplace 1\nidle 1000").stdout
+    expect summary.ends_with(" right, 0 uncertain, 0 wrong\n") and not summary.contains("doubt")
+  })
+}
+
+test "in an older cluster, a swap causes no repair" with scenarios {
+  script = writes(1, 528) + "replace 1\nwait 40\nreplace 2\nwait 40\nunplug 0\nread 1"
+  expect_played("-n 5 --patrol 20 -q", script, """
+    Writes: 528, with 33 new labels
+    Repairs: 0
+    Reads while trustworthy: 1 right, 0 uncertain, 0 wrong
+
+    """)
+}
+
+test "a controller may be away since before the first write, for any number of them"
+    with scenarios {
+  script = "unplug 2\n{writes(1, 540)}plug 2\nwait 100\nunplug 0\nread 2"
+  expect_played("-n 3 --patrol 50 -q", script, """
+    Writes: 540, with 33 new labels
+    Repairs: 0
+    Reads while trustworthy: 1 right, 0 uncertain, 0 wrong
+
+    """)
+}

@@ -508,3 +508,39 @@ test "with no fault, reads alone bring back the last write and trust, whatever w
   expect_trusted_reads_right(events)
   expect events.last() == :ended(none) and answers(events).last() == :right(25)
 }
+
+test "a swap spoils no read after a scramble of the writer has healed" {
+  var steps: List<Step> = [:traffic(20), :wait(50), :corrupt(:scramble(0))]
+  for tariff in [30, 35, 40] { steps += [:start_write(u32(tariff)), :finish(0), :wait(50)] }
+  events = events_of(cluster(5, u64(each(1..=20)), loss: 0), steps + [:replace(1), :idle(200)])
+
+  swapped = events.find(:replaced(1)) else panic("the script ends")
+  expect not events.any(event => event is :doubted(_)) and events.last() == :ended(none)
+  expect answers(events[swapped..]).all(answer => answer == :right(40))
+}
+
+test "a new controller that stays unplugged is a leftover only until a write or a patrol" {
+  heal: Step = each(:start_write(30), :wait(10), :wait(0))
+  var steps: List<Step> = [:start_write(25), :finish(0), :unplug(2), :corrupt(:max_counter(2))]
+  events = events_of(patrolled, steps + [:replace(2), heal])
+  expect events.last() == :ended(if heal == :wait(0) { :needs_patrol } else { none })
+}
+
+test "the factory's entry is a leftover until the last copy from before the fault is gone" {
+  // Controllers 3 and 4 have such copies. A swap takes one away, and so does catching up.
+  last: Step = each(:replace(4), :plug(4), :replace(3))
+  events = events_of(Setup { ..patrolled, controllers: 5 }, [
+    :unplug(3),
+    :unplug(4),
+    :corrupt(:max_counter(1)),
+    :traffic(2),
+    :replace(3),
+    :wait(20),
+    :plug(0),
+    last,
+    :wait(20),
+  ])
+
+  expect not events[..events.find(:plugged(0)) else panic("the script ends")].has(:trusted)
+  expect events.last() == :ended(if last == :replace(3) { :leftover(:controller(3)) } else { none })
+}
