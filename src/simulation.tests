@@ -655,3 +655,28 @@ test "recoveries from swaps are no slower after a million writes" {
     expect simulation.trust.since == simulation.now - 3
   }
 }
+
+test "whatever labels are in use, a swap ends trust only by leaving too few copies" (
+  controllers: SmallCluster,
+  seed: u64,
+  in_use: versions.Issuer,
+) {
+  var rng = random.stream(seed, 1), auditor = Auditor {}
+  conditions = Conditions { max_delay: rng.between(1, 20), loss: rng.below(30) }
+  var simulation = Simulation(Setup { controllers, conditions, seed, patrol: each(0, 15) })
+  if edit simulation.nodes[writer_id].controller.role is :writer(role) { role.issuer = in_use }
+  simulation.corrupt(:scramble(1), seed)
+  auditor.catch_up(simulation)
+  for _ in 0..10 {
+    while not auditor.is_trusted {
+      expect simulation.now < 20_000
+      auditor.run(edit simulation, edit rng, 10)
+    }
+
+    simulation.replace_reader(rng.between(1, controllers - 1))
+    expect Journal.events.last() is some(:replaced(_) | :doubted(:too_few_copies))
+    auditor.catch_up(simulation)
+    if rng.below(2) == 0 { auditor.corrupt(edit simulation, edit rng) }
+    auditor.run(edit simulation, edit rng, rng.below(50))
+  }
+}

@@ -18,6 +18,13 @@ pub fn Version.beats(self, other: Version) -> Bool {
 // No two versions beat each other, and so none beats itself.
 pub proof fn winner_is_unique(a: Version, b: Version) { claim not (a.beats(b) and b.beats(a)) }
 
+// So a controller that's new from the factory can't make a read wrong or uncertain by what it
+// holds.
+pub proof fn first_is_oldest(other: Version) {
+  claim not first.beats(other)
+  claim other == first or other.beats(first)
+}
+
 // What the writer keeps in order to make versions. `rivals` is its bounded record, with the label
 // that it saw most recently first. The fields are public because corruption can set them to
 // anything, and the claims below assume nothing about them.
@@ -78,6 +85,7 @@ pub fn Issuer.observe(edit self, version: Version) {
   claim @has_passed(version) or @rivals[0] == version.label
   claim has_slipped_at_most_one(old @rivals, @rivals)
   claim if (old self).knows(version) { @still_records(old self, capacity) }
+  claim if version == first { @rivals == old @rivals }
 
   if not @has_passed(version) { remember(edit @rivals, version.label) }
 }
@@ -92,6 +100,14 @@ pub fn Issuer.issue(edit self, quorum: [Version]) -> Version {
   claim result.beats(old @latest)
   claim every version in quorum { result.beats(version) }
   claim every rival in @rivals { result.label.beats(rival) }
+
+  // It never makes the factory's version, and that costs it neither a label nor room in the record.
+  claim result != first
+  claim if old @latest.counter < max_counter
+      and (every rival in old @rivals { (old @latest).label.beats(rival) })
+      and every version in quorum { version == first or (old self).has_passed(version) } {
+    result.label == old @latest.label and @rivals == old @rivals
+  }
 
   // It can't get there by forgetting rivals, beyond the oldest, which have to make room.
   claim @still_records(old self, capacity - quorum.size - 1)

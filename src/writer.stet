@@ -59,6 +59,11 @@ pub fn Writer.start_repair(edit self, shown: Entry) -> Bool {
       and shown != last
       and not last.version.beats(shown.version))
 
+  // The factory's version is no rival, unless it's the writer's last too, with another tariff.
+  claim if result and shown.version == versions.first {
+    @memo.last_entry() is some(last) and last.version == shown.version and last != shown
+  }
+
   // The tariff is the one that it was asked for, whatever was shown.
   claim @memo == old @memo and @issuer == old @issuer
   claim if result {
