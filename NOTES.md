@@ -1,16 +1,10 @@
 # Notes
 
 ## Open questions
-**Is it right that some swaps end trust?** The ticket for `replace` says that reads go on counting as
-trustworthy. In two cases that would break rule 6, so the rule wins: the swap is made, a DOUBT line
-follows, and the summary has that period of doubt.
-- *Too few copies are left.* With `-n 3`, after `write 25`, `replace 1`, `replace 2` and `unplug 0`, a
-  read returns 0. One swap is enough if the write had reached only a bare majority.
-- *The versions in use don't beat L1.0,* as from the 528th write on, or after some scrambles of the
-  writer. A read that includes the new controller is then uncertain, or wrong.
-
-To keep trust there too, a new controller would have to be given the current entry before it answers
-anyone, and so wouldn't be as it left the factory.
+**May the factory's version cause a repair when it comes with another tariff?** The ticket says that it
+never causes one. But before any write, a fault can leave garbage under that very version. The writer's
+patrols carry the same version, so they can't replace it, and reads would stay uncertain. That would
+break rule 9, so in this one case the rule wins over rule 15, and the writer repairs.
 
 ## Rules that must always hold
 1. A new label beats every label in the writer's record of rivals.
@@ -34,6 +28,9 @@ anyone, and so wouldn't be as it left the factory.
     asked to store it then.
 14. With no fault and nobody away for too long, swaps never lose a finished write: once everyone is in
     reach, reads alone bring back the tariff and trust.
+15. The factory's version never beats another, and every other beats it, even garbage. It's never a rival:
+    it causes no repair or new label, and takes no room in the record. The writer never makes it.
+16. A swap ends trust if it leaves too few copies, and in no other way.
 
 ## Other rules
 - Between a fault and recovery, reads may be wrong, and one controller's garbage may spread to all of
@@ -46,7 +43,10 @@ anyone, and so wouldn't be as it left the factory.
   tariff. Corruption can bring both on sooner. The simulator withdraws its trust as soon as a new
   version doesn't beat one that's still held.
 - There are 2 to 15 controllers, so that the record has room for two labels from each.
-- Controllers start with tariff 0 as version L1.0. A tariff is a whole number of 32 bits.
+- Controllers start with tariff 0 as the factory's version, L1.0. A later version that's printed as L1.0
+  is an ordinary one, and so is the factory's label with any other counter. If a scrambled writer's new
+  label is the factory's own, its counter starts at 1.
+- A tariff is a whole number of 32 bits.
 - A request is sent again after each longest round trip, until a majority answers. A patrol is sent
   only once.
 - An operation that can't reach a majority stays open, and the script goes on. Until it ends, that
@@ -78,9 +78,10 @@ anyone, and so wouldn't be as it left the factory.
   they may come back, and queued stores don't, since they may be lost.
 - After a swap has left too few copies, trust needs no new write. It's back once the writer is idle,
   there's no leftover and a majority holds the last entry, which a read or a patrol can bring about.
-- A new controller's L1.0 is a leftover until it catches up, if nothing has been written, repaired or
-  sent in a patrol since the last fault, if a version in use doesn't beat it, or if L1.0 is already a
-  leftover elsewhere. Otherwise it's just out of date.
+- After a fault, every copy of the factory's entry is a leftover until something has been written, repaired
+  or sent in a patrol, and while a copy from before the fault remains. Until the last of those is gone, a
+  copy passes for one unless it's on a controller that was swapped in since. After that the entry is just
+  out of date. A patrol that sends the factory's entry itself clears every copy at once.
 - A reply is addressed to the very controller that asked, by a serial number that faults leave alone.
   So a new controller ignores replies to the old one, whose tags it uses again. It does answer the
   requests that were queued for the old one, and those that the old one had sent still arrive.

@@ -93,25 +93,25 @@ Patrols can't heal:
 
 ## Swapping a controller
 `replace C` takes no ticks. The new reader holds tariff 0 as L1.0, is unplugged if the old one was, and
-catches up from writes, reads and patrols. A swap isn't a fault, and reads stay trustworthy, unless it
-could make one go wrong. Then a DOUBT line says so:
-- **Too few copies are left,** so that a majority could miss the latest tariff. Let the others catch up
-  before each swap. Here the first swap is safe, and so is the second, but not the third:
+catches up from writes, reads and patrols. The factory's version is older than every other, however old
+the cluster is, so a new controller is never a rival.
 
-      $ printf 'write 25\nreplace 1\nread 1\nreplace 2\nreplace 1\nread 2\n' |
-          tmp/main play - -n 3 --loss 0 --delay 1
-           4  wrote 25 as L1.1
-           4  controller 1 is replaced
-           8  controller 1 read 25 (began at 4)
-           8  controller 2 is replaced
-           8  controller 1 is replaced
-           8  DOUBT: after a swap, a read could miss the latest tariff
-          11  RECOVERED: reads that begin from now on are trustworthy
-          12  controller 2 read 25 (began at 8)
-          …
+A swap isn't a fault, and reads stay trustworthy, unless it leaves **too few copies,** so that a majority
+could miss the latest tariff. Then a DOUBT line says so. The writer keeps a copy of each write, so reads
+spread it again, and trust comes back. To avoid the doubt, let the others catch up before each swap. Here
+the first swap is safe, and so is the second, but not the third:
 
-- **The writer has forgotten label L1,** from the 528th write on, or after some scrambles. The new
-  controller is then a rival, like one that was away for too long, until a write or a repair beats it.
+    $ printf 'write 25\nreplace 1\nread 1\nreplace 2\nreplace 1\nread 2\n' |
+        tmp/main play - -n 3 --loss 0 --delay 1
+         4  wrote 25 as L1.1
+         4  controller 1 is replaced
+         8  controller 1 read 25 (began at 4)
+         8  controller 2 is replaced
+         8  controller 1 is replaced
+         8  DOUBT: after a swap, a read could miss the latest tariff
+        11  RECOVERED: reads that begin from now on are trustworthy
+        12  controller 2 read 25 (began at 8)
+        …
 
 A new controller uses the old one's tags again, so each reply is addressed to the serial number that
 asked for it. Real controllers would need that too.
@@ -127,6 +127,9 @@ the majority that answered one round of requests.
   loses none, except one when the writer retires its own label.
 - The writer stores the tariff that it was asked for. Its version beats the writer's last one, its
   record and all that its quorum reported, even with full counters.
+- The factory's version beats no other, and every other beats it. The writer never makes it. Hearing of it
+  doesn't change the record, and isn't enough to cost a label. It starts no repair, unless the writer's last
+  entry has that version too, with another tariff.
 - Labels and the record are arrays of a fixed size. Taking in a message never makes a counter overflow,
   or a controller crash. That starting a repair afterward can't crash is only tested.
 - A reader goes on with its quorum's single newest version, and reports uncertainty if there's none.
@@ -142,8 +145,8 @@ the majority that answered one round of requests.
   entry of its last finished write or repair. A repair starts exactly if it's shown a rival of that entry,
   and has the same tariff. No reply changes that tariff, or brings back one that was lost.
 
-These take "beats" as the code defines it. That no two versions beat each other is proved, and the rest
-of that definition is tested. They say what controllers *reported*, and a garbled reply can lie. They
+These take "beats" as the code defines it. That no two versions beat each other is proved, as is the
+factory's place, and the rest of that definition is tested. They say what controllers *reported*, and a garbled reply can lie. They
 don't cover the network, so that no reply outlives the 65,536 tags is only argued, in a comment.
 
 **Of the simulator:**
@@ -181,7 +184,8 @@ These rely on the simulator's bookkeeping, which is only tested:
 ## What's only tested
 - That trustworthy reads are right in every run. One test audits each verdict of random runs against a
   record of its own, on networks with fast and slow links, and with swaps.
-- That a swap keeps trust while enough copies are left, and that runs without one are unaffected.
+- That a swap keeps trust while enough copies are left, whatever labels are in use, and that runs without
+  one are unaffected.
 - That with no fault, reads alone bring back the last write and trust after any swaps.
 - That further writes restore trust once every controller is in reach. With no loss and a quiet
   network, two are enough. With loss there's no fixed number.

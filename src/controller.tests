@@ -43,6 +43,7 @@ test "a corrupted round that seems to have every answer still ends" {
 test "a controller passes on its reader's uncertainty" {
   var nodes = List.filled_by(3, id => Controller(id, 3))
   nodes[1].held = entry(9, [8], 1, 30)
+  nodes[2].held = entry(1, [0], 1, 25)
   nodes[2].start_read()
   expect finish(edit nodes, 2, [2, 1]) == :uncertain
 }

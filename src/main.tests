@@ -193,6 +193,11 @@ fn expect_played(options: Str, script: Str, stdout: Str) {
   })
 }
 
+// A script's lines that write each of these tariffs in turn.
+fn writes(from: Int, to: Int) -> Text {
+  List.filled_by(to - from + 1, at => "write {from + at}\n").join("")
+}
+
 test "a patrol finds a rival, and a repair beats it" with scenarios {
   script = "write 25\nmax-counter 2\nwait 20\nread 1"
   expect_played("-n 3 --patrol 10", script, """
@@ -341,15 +346,13 @@ test "each period of doubt has its own count of repairs" with scenarios {
 }
 
 test "a repair heals a controller that was away for too long" with scenarios {
-  var script = "unplug 2\n"
-  for tariff in 1..=540 { script.add("write {tariff}\n") }
-  script.add("plug 2\nwait 100\nunplug 0\nread 2")
+  script = "{writes(1, 15)}unplug 2\n{writes(16, 528)}plug 2\nwait 100\nunplug 0\nread 2"
   expect_played("-n 3 --patrol 50 -q", script, """
-    Writes: 540, with 34 new labels
+    Writes: 528, with 34 new labels
     Repairs: 1
     Reads while trustworthy: 1 right, 0 uncertain, 0 wrong
     Reads while in doubt: 0 right, 0 uncertain, 0 wrong
-    In doubt from tick 2110, and after 13 writes and 1 repair, trustworthy again at tick 2206
+    In doubt from tick 2110, and after 1 write and 1 repair, trustworthy again at tick 2156
 
     """)
 }
@@ -561,11 +564,6 @@ test "reads bring back a write whose store to the writer was lost" with scenario
       == ["    97  controller 1 read 0, which is WRONG (began at 85)"]
     expect recovered.contains("the run ends, and reads are trustworthy")
   })
-}
-
-// A script's lines that write each of these tariffs in turn.
-fn writes(from: Int, to: Int) -> Text {
-  List.filled_by(to - from + 1, at => "write {from + at}\n").join("")
 }
 
 test "in an older cluster, a swap spoils no read" with scenarios {

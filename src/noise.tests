@@ -1,5 +1,5 @@
 test "garbage may beat a real version, lose to it, tie with it or be unrelated" {
-  real = versions.first
+  real = Version { ..versions.first, counter: 1 }
   var noise = Noise { rng: random.new(1), real }
   garbage = List.filled_by(200, _ => noise.version())
   expect garbage.any(version => version.label != real.label and version.beats(real))

@@ -11,14 +11,14 @@ test "a higher counter is newer, and a better label outranks any counter" {
 
 test "there's no newest among labels that list each other, or neither" {
   expect newest([entry(1, [2], 0, 10), entry(2, [1], 5, 20)]) is none
-  expect newest([entry(1, [0], 0, 10), entry(2, [0], 5, 20)]) is none
+  expect newest([entry(1, [0], 1, 10), entry(2, [0], 5, 20)]) is none
   expect newest([]) is none
 }
 
 test "there's no newest in a cycle, or in a chain whose head doesn't beat its tail" {
   middle = entry(2, [1], 0, 20)
   head = entry(3, [2], 0, 30)
-  expect newest([entry(1, [each(3, 0)], 0, 10), middle, head]) is none
+  expect newest([entry(1, [each(3, 0)], 1, 10), middle, head]) is none
 }
 
 test "two tariffs under the newest version are uncertain, but not under an older one" {

@@ -219,6 +219,8 @@ test "a rival on an unplugged controller keeps reads in doubt, however right the
 
 test "a controller that was away for more labels than the record holds makes reads uncertain" {
   events = events_of(cluster(3, 1, loss: 0), [
+    :traffic(1),
+    :wait(10),
     :unplug(2),
     :traffic(600),
     :wait(50),
@@ -391,21 +393,21 @@ test "patrols heal total corruption of the readers and the messages" (
   expect events.last() == :ended(none) and answers(events).last() == :right(25)
 }
 
-test "a swap causes doubt once the writer has forgotten the factory's label, until that's beaten" {
+test "a swap causes no doubt, whether or not the writer has forgotten the factory's label" {
   writes = each(527, 528)
-  heal: Step = each(:start_write(25), :wait(0))
+  next: Step = each(:start_write(25), :wait(0))
   events = events_of(patrolled, [
     :traffic(writes),
     :wait(10),
     :replace(2),
     :start_read(2),
     :finish(2),
-    heal,
+    next,
     :wait(30),
   ])
 
   expect_trusted_reads_right(events)
-  expect events.has(:doubted(:leftover(:controller(2)))) == (writes > 527)
+  expect not events.any(event => event is :doubted(_) | :rival_reported(_, _))
   expect events.last() == :ended(none)
 }
 
@@ -543,4 +545,14 @@ test "the factory's entry is a leftover until the last copy from before the faul
 
   expect not events[..events.find(:plugged(0)) else panic("the script ends")].has(:trusted)
   expect events.last() == :ended(if last == :replace(3) { :leftover(:controller(3)) } else { none })
+}
+
+test "garbage under the factory's version is repaired, if nothing has been written" {
+  // Those seeds whose scramble leaves the factory's version, with another tariff.
+  steps: List<Step> = [:corrupt(:scramble(2)), :idle(100), :start_read(2)]
+  runs = List
+    .filled_by(50, seed => events_of(Setup { ..patrolled, seed: u64(seed) }, steps))
+    .filter(events => events.has(:rival_reported(2, register.factory_entry.version)))
+  expect not runs.is_empty()
+  expect runs.all(events => events.last() == :ended(none) and answers(events).last() == :right(0))
 }

@@ -306,7 +306,9 @@ fn Simulation.review_trust(edit self) {
   claim if old @trust.since is none { (@trust.since is not none) == @has_recovered() }
 
   was_trusted = @trust.since is not none
-  match @trust.review(@now, @snapshot()) {
+  snapshot = @snapshot()
+  @trust.admit_factory_entry(snapshot)
+  match @trust.review(@now, snapshot) {
     some(doubt) => if was_trusted {
       // As after a fault, `judge` looks back no further than this. If a lucky read then rules out
       // too much, the outlooks show it.

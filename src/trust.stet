@@ -33,11 +33,13 @@ pub type Doubt =
 
 // `sound` has the entries that were made for real writes or repairs, or sent in a patrol, since the
 // last fault, and that every later one has beaten. So among themselves, they're in the order that
-// they were made. A swap may put the factory's entry before them.
+// they were made. The factory's entry comes before them, once it's no leftover.
 pub type Trust {
   pub readonly since: Int? = 0,
   pub readonly sound: List<Entry> = [register.factory_entry],
   pub readonly drained_at: Int = 0,
+  has_old_factory_entry: Bool = false,  // Whether a copy from before the last fault may remain.
+  swapped_in: Set<Size> = Set(),        // The controllers that are new since then.
 }
   claim every later, entry in @sound {
     every earlier in 0..later { entry.version.beats(@sound[earlier].version) }
@@ -52,7 +54,7 @@ pub fn Trust.covers(self, began_at: Int) -> Bool { @since is some(since) and sin
 pub fn Trust.note_fault(edit self, drained_at: Int) {
   claim @since is none and @sound.is_empty() and @drained_at == drained_at
 
-  self = Trust { since: none, sound: [], drained_at }
+  self = Trust { since: none, sound: [], drained_at, has_old_factory_entry: true }
 }
 
 pub fn Trust.note_issued(edit self, entry: Entry) {
@@ -63,24 +65,27 @@ pub fn Trust.note_issued(edit self, entry: Entry) {
   @sound.push(entry)
 }
 
-// The factory's entry, on the controller that was just swapped in, is only out of date if every
-// sound one beats it. But a swap doesn't clear another copy of it, which is left over from before a
-// fault.
 pub fn Trust.note_swap(edit self, id: Size, snapshot: Snapshot) {
+  @swapped_in.add(id)
+  @admit_factory_entry(snapshot)
+}
+
+// After a fault, the factory's entry is a leftover until no copy from before the fault remains, and
+// some other entry is sound. From then on it's only out of date, wherever a swap brings it back.
+pub fn Trust.admit_factory_entry(edit self, snapshot: Snapshot) {
   // It doesn't stand in for a write, and makes nothing else sound.
   claim @since == old @since and @drained_at == old @drained_at
   claim @sound.last() == (old @sound).last()
   claim every entry in @sound { entry == register.factory_entry or (old @sound).has(entry) }
 
+  // Copies look alike, so each one that isn't on a new controller may be an old one.
   factory = register.factory_entry
-  if snapshot.sightings.any(seen => seen.entry == factory and seen.place != :controller(id)) {
-    return
-  }
+  @has_old_factory_entry = @has_old_factory_entry and snapshot.sightings.any(seen => {
+    seen.entry == factory and not (seen.place is :controller(id) and @swapped_in.has(id))
+  })
 
-  @forget_unseen(snapshot)
-  if not @sound.is_empty() and @sound.all(entry => entry.version.beats(factory.version)) {
-    @sound.insert(0, factory)
-  }
+  if @has_old_factory_entry or @sound.is_empty() { return }
+  if @sound.all(entry => entry.version.beats(factory.version)) { @sound.insert(0, factory) }
 }
 
 // Whether the last write is over, and more than half of the controllers hold it.
@@ -162,5 +167,9 @@ pub fn Trust.review(edit self, now: Int, snapshot: Snapshot) -> Doubt? {
 // An entry that's gone from everywhere can't come back, except the factory's, in a swap.
 fn Trust.forget_unseen(edit self, snapshot: Snapshot) {
   latest = @sound.last()
-  @sound.retain(entry => entry == latest or snapshot.sightings.any(seen => seen.entry == entry))
+  @sound.retain(entry => {
+    entry == latest
+      or entry == register.factory_entry
+      or snapshot.sightings.any(seen => seen.entry == entry)
+  })
 }

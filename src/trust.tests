@@ -35,9 +35,10 @@ test "trust doesn't come back until the last write is done and on a majority" {
 
 test "trust is lost when a new version doesn't beat one that's still held" {
   unrelated = entry(40, [39], 0, 25)
+  earlier = entry(1, [0], 1, 10)
   var trust = Trust()
-  trust.note_issued(unrelated)
-  expect trust.review(5, holding([unrelated, register.factory_entry])) == :leftover(:controller(1))
+  for issued in [earlier, unrelated] { trust.note_issued(issued) }
+  expect trust.review(5, holding([unrelated, earlier])) == :leftover(:controller(1))
   expect not trust.covers(5)
 }
 
@@ -70,13 +71,12 @@ test "the factory's entry doesn't stand in for a write" {
   expect trust.review(1, snapshot) == :needs_write
 }
 
-test "a swap keeps trust if every version that's still in sight beats the factory's" {
+test "a swap keeps trust whether or not the versions in sight list the factory's label" {
   earlier = entry(40, [39], 0, 25)
   last = entry(41, [40, 1], 0, 30)
   var trust = Trust()
   for issued in [earlier, last] { trust.note_issued(issued) }
-  held = each(earlier, last)
-  snapshot = holding([last, held, register.factory_entry])
+  snapshot = holding([last, each(earlier, last), register.factory_entry])
   trust.note_swap(2, snapshot)
-  expect (trust.review(1, snapshot) is none) == (held == last)
+  expect trust.review(1, snapshot) is none
 }

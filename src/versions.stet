@@ -6,20 +6,22 @@ pub const max_counter = 15
 pub type Counter = Int where 0 <= it <= max_counter
 pub data Version { label: Label, counter: Counter }
 
-// Every controller leaves the factory with this version, whose label beats the blank one.
+// Every controller leaves the factory with this version, whose label beats the blank one. Once the
+// ids wrap around, a later label has the same id, but lists others.
 const blank = Label { id: 0, beaten: [0; capacity] }
 pub const first = Version { label: Label { id: 1, beaten: [0; capacity] }, counter: 0 }
 
-// Counters are compared only under the same label.
+// Counters are compared only under the same label. The factory's version is older than every other,
+// whatever their labels list, since a swap can bring it back at any time.
 pub fn Version.beats(self, other: Version) -> Bool {
-  if @label == other.label { @counter > other.counter } else { @label.beats(other.label) }
+  if @label == other.label { return @counter > other.counter }
+  self != first and (other == first or @label.beats(other.label))
 }
 
 // No two versions beat each other, and so none beats itself.
 pub proof fn winner_is_unique(a: Version, b: Version) { claim not (a.beats(b) and b.beats(a)) }
 
-// So a controller that's new from the factory can't make a read wrong or uncertain by what it
-// holds.
+// This holds whatever labels the writer has forgotten.
 pub proof fn first_is_oldest(other: Version) {
   claim not first.beats(other)
   claim other == first or other.beats(first)
@@ -73,9 +75,10 @@ fn remember(edit rivals: [Label; capacity], label: Label) {
   rivals[0] = label
 }
 
-// Whether the writer has already counted up to this version, under its current label.
+// Whether this is the factory's version, or one that the writer has already counted up to under its
+// current label. Neither is a rival.
 pub fn Issuer.has_passed(self, version: Version) -> Bool {
-  version.label == @latest.label and version.counter <= @latest.counter
+  (version.label == @latest.label and version.counter <= @latest.counter) or version == first
 }
 
 // Records a version that some controller holds. If its counter has run ahead of the writer's, this
@@ -130,6 +133,9 @@ pub fn Issuer.issue(edit self, quorum: [Version]) -> Version {
     // And while the versions are all known, nothing is lost.
     invariant if quorum.all(seen => (old self).knows(seen)) { @still_records(old self, capacity) }
 
+    // While none of them is a rival, nothing moves.
+    invariant if quorum.all(seen => (old self).has_passed(seen)) { @rivals == before }
+
     @observe(version)
   }
 
@@ -138,6 +144,9 @@ pub fn Issuer.issue(edit self, quorum: [Version]) -> Version {
   } else {
     remember(edit @rivals, @latest.label)
     @latest = Version { label: labels.beating(@rivals, @latest.label.id), counter: 0 }
+
+    // A scrambled record can lead back to the factory's label, whose first version beats nothing.
+    if @latest == first { @latest.counter = 1 }
   }
 
   @latest

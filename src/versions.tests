@@ -55,8 +55,24 @@ test "versions go on after the ids wrap around" {
 
 test "a label that the writer has forgotten doesn't pass for a newer one" {
   var issuer = Issuer {}
-  for _ in 0..16 * 200 { expect not first.beats(issuer.issue([])) }
-  expect not issuer.latest.beats(first)
+  forgotten = issuer.issue([])
+  for _ in 0..16 * 200 { expect not forgotten.beats(issuer.issue([])) }
+  expect not issuer.latest.beats(forgotten)
+}
+
+test "a later version that's only printed like the factory's is an ordinary one" {
+  alike = Version { label: label(1, [0, 65_535]), counter: 0 }
+  expect alike.beats(first) and alike.beats(Version { label: label(0, [65_535]), counter: 15 })
+  expect not Version { label: label(9, [8]), counter: 0 }.beats(alike)
+
+  var issuer = Issuer {}
+  issuer.observe(alike)
+  expect issuer.rivals[0] == alike.label
+}
+
+test "a writer whose labels all have id 0 doesn't make the factory's version" {
+  var issuer = Issuer { latest: Version { label: blank, counter: max_counter } }
+  expect issuer.issue([first]) == Version { ..first, counter: 1 }
 }
 
 test "counters aren't compared under labels that only share an id" {

@@ -2,11 +2,12 @@
 # Uses up all 65,536 label ids while one controller is away, which takes about a million writes.
 set -eu
 
-# Its factory label then passes for the newest. That's the limit of a bounded record, so the
+# Its label, L1, then passes for the newest. That's the limit of a bounded record, so the
 # simulator has to have withdrawn its trust by then, and the next writes have to restore it.
 "$PROGRAM" play - -q -n 3 --loss 0 --delay 1 > out <<END
+write 1
 unplug 2
-traffic 1048565
+traffic 1048564
 wait 10
 plug 2
 unplug 1
