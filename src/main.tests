@@ -600,3 +600,51 @@ test "a controller may be away since before the first write, for any number of t
 
     """)
 }
+
+test "the summary counts a write that was refused" with scenarios {
+  script = "unplug 1\nunplug 2\nwrite 25\nwrite 30\nplug 1\nplug 2\nwait 50\nread 1"
+  expect_played("-n 3", script, """
+         0  controller 1 is unplugged
+         0  controller 2 is unplugged
+         0  controller 0 is waiting for a majority
+         0  controller 0 is still waiting for a majority, and takes nothing new
+         0  controller 0 is waiting for a majority
+         0  controller 1 is plugged in
+         0  controller 2 is plugged in
+         4  wrote 25 as L1.1
+        54  controller 1 read 25 (began at 50)
+        56  the run ends, and reads are trustworthy
+
+    Writes: 1, with 0 new labels
+    Writes not done: 1
+    Reads while trustworthy: 1 right, 0 uncertain, 0 wrong
+
+    """)
+}
+
+test "the summary counts a write that's still open, and traffic that stops early" with scenarios {
+  script = "write 20\nunplug 1\nunplug 2\nwrite 25\ntraffic 1000"
+  expect_played("-n 3 --patrol 10 -q", script, """
+    Writes: 1, with 0 new labels
+    Writes not done: 1001
+    Repairs: 0
+    Reads while trustworthy: 0 right, 0 uncertain, 0 wrong
+
+    """)
+}
+
+test "the summary counts a write that was forgotten in a scramble" (seed: u64) with scenarios {
+  with_tool(() => {
+    result = run_command("play - -q --seed {seed}", input: "start write 25\nscramble 0\nwait 100")
+    expect result.exit_code == 0 and result.stdout.lines()[1] == "Writes not done: 1"
+  })
+}
+
+test "the count of writes not done can outgrow 64 bits" with scenarios {
+  expect_played("-n 3 -q", "unplug 0\n" + "traffic 72057594037927936\n".repeat(300), """
+    Writes: 0, with 0 new labels
+    Writes not done: 21617278211378380800
+    Reads while trustworthy: 0 right, 0 uncertain, 0 wrong
+
+    """)
+}
