@@ -1,4 +1,5 @@
 // These tests run the real main on a simulated machine.
+import random
 import server/scenarios { CommandResult, run_command, write_file }
 import ./events { Answer, Reading }
 
@@ -647,4 +648,44 @@ test "the count of writes not done can outgrow 64 bits" with scenarios {
     Reads while trustworthy: 0 right, 0 uncertain, 0 wrong
 
     """)
+}
+
+// The number that follows these words in the summary, if they begin one of its lines.
+fn count_after(words: Str, stdout: Str) -> Int? {
+  line = try stdout.lines().first_where(line => line.starts_with(words))
+  line.trim_prefix(words).cut(',').0.to_int()
+}
+
+test "writes done and not done add up to those that the script asked for" (seed: u64)
+    with scenarios {
+  var rng = random.new(seed), input = "", asked = 0
+  for _ in 0..rng.below(40) {
+    id = rng.below(3)
+    count = rng.below(4)
+    (line, asks) = match rng.below(10) {
+      0 => ("write {count}", 1)
+      1 => ("start write {count}", 1)
+      2 => ("traffic {count}", count)
+      3 => ("idle {10 * count}", 0)
+      4 => ("unplug {id}", 0)
+      5 => ("plug {id}", 0)
+      6 => ("scramble {id}", 0)
+      7 => ("max-counter {id}", 0)
+      8 => ("garble {count}", 0)
+      else => ("replace {1 + id % 2}", 0)
+    }
+
+    input.add("{line}\n")
+    asked += asks
+  }
+
+  patrol = each(0, 7)
+  with_tool(() => {
+    result = run_command("play - -n 3 --seed {seed} --patrol {patrol}", input: input)
+    done = result.stdout.count("  wrote ")
+    expect result.exit_code == 0 and done <= asked
+    expect count_after("Writes: ", result.stdout) == done
+    expect count_after("Writes not done: ", result.stdout)
+      == if done == asked { none } else { some(asked - done) }
+  })
 }
