@@ -50,6 +50,10 @@ A read is *wrong* if its tariff was never written, or is older than a write or a
 finished when it began. Reads are *trustworthy* again once a write has finished since the fault, and no
 controller or message has a leftover from before it. Until then they may be uncertain, or wrong.
 
+If the script or the storm asked for writes that didn't finish, the summary's second line counts them, as
+in `Writes not done: 1`. They were refused while an earlier one was waiting for a majority, forgotten in a
+scramble, or still open at the end. `traffic N` asks for N, even if it stops early. Repairs don't count.
+
 The exit code is 2 for a bad option or script, and 1 if a trustworthy read failed, which would be a bug.
 
 ## Healing with no new write
@@ -191,6 +195,7 @@ These rely on the simulator's bookkeeping, which is only tested:
   network, two are enough. With loss there's no fixed number.
 - That patrols restore trust with no write once every controller is in reach, unless the writer has lost
   its tariff.
+- That the summary's writes, done and not done, add up to those that were asked for.
 - When patrols and repairs begin, and that no step waits for them.
 - That a scrambled writer notices. A scramble draws all 64 bits of the checksum at random and only one
   value fits, so the chance of being fooled is one in 2^64.

@@ -52,10 +52,10 @@ fn steps_for(options: Options) -> List<Step> {
 }
 
 // Prints the summary, and returns the exit code.
-fn conclude(output: Report) -> u8 {
+fn conclude(output: Report, writes_asked: i128) -> u8 {
   claim result == if output.has_broken_trust() { 1 } else { 0 }
 
-  output.print_summary()
+  output.print_summary(writes_asked)
   if output.has_broken_trust() { 1 } else { 0 }
 }
 
@@ -79,5 +79,5 @@ fn main() -> u8 {
 
   var output = Report(not options.quiet, shows_repairs: options.patrol > 0)
   with Journal = edit output { scenario.play(setup, steps) }
-  conclude(output)
+  conclude(output, scenario.writes_asked(steps))
 }

@@ -113,7 +113,7 @@ test "the exit code is 1 once a trustworthy read has failed, whatever follows it
     }))
   }
 
-  expect conclude(output) == if was_trusted and answer != :right(1) { 1 } else { 0 }
+  expect conclude(output, 0) == if was_trusted and answer != :right(1) { 1 } else { 0 }
 }
 
 test "the timeline shows a controller that's cut off, and then its read" with scenarios {
@@ -642,7 +642,8 @@ test "the summary counts a write that was forgotten in a scramble" (seed: u64) w
 }
 
 test "the count of writes not done can outgrow 64 bits" with scenarios {
-  expect_played("-n 3 -q", "unplug 0\n" + "traffic 72057594037927936\n".repeat(300), """
+  script = "unplug 1\nunplug 2\n" + "traffic 72057594037927936\n".repeat(300)
+  expect_played("-n 3 -q", script, """
     Writes: 0, with 0 new labels
     Writes not done: 21617278211378380800
     Reads while trustworthy: 0 right, 0 uncertain, 0 wrong

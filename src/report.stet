@@ -76,9 +76,10 @@ fn Report.end_outage(edit self, ending: Str) {
 // This would be a bug in the controllers' rules, or in how trust is decided.
 pub fn Report.has_broken_trust(self) -> Bool { @trusted_reads.uncertain + @trusted_reads.wrong > 0 }
 
-pub fn Report.print_summary(self) {
+pub fn Report.print_summary(self, writes_asked: i128) {
   if @shows_timeline { Console.print("") }
   Console.print("Writes: {@writes}, with {@new_labels.with_noun("new label", "new labels")}")
+  if writes_asked != @writes { Console.print("Writes not done: {writes_asked - @writes}") }
   if @shows_repairs { Console.print("Repairs: {@repairs}") }
   Console.print("Reads while trustworthy: {@trusted_reads.summary()}")
   if @past_outages.is_empty() { return }

@@ -17,6 +17,17 @@ pub type Step =
   | replace(id: Size)  // Swaps a reader for a new one from the factory.
   | corrupt(Fault)
 
+// How many writes these steps ask for. Enough `traffic` can ask for more than fit in an Int.
+pub fn writes_asked(steps: [Step]) -> i128 {
+  var asked: i128 = 0
+  for step in steps {
+    if step is :start_write(_) { asked += 1 }
+    if step is :traffic(writes) { asked += writes }
+  }
+
+  asked
+}
+
 type Player { simulation: Simulation, rng: random.Rng }
 
 // Takes the steps, and tells the Journal what happens.
