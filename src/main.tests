@@ -690,3 +690,17 @@ test "writes done and not done add up to those that the script asked for" (seed:
       == if done == asked { none } else { some(asked - done) }
   })
 }
+
+test "a full counter under the factory's label is an ordinary leftover" with scenarios {
+  expect_played(
+    "-n 3 -q",
+    "write 1\nunplug 2\nmax-counter 2\n{writes(2, 1001)}",
+    """
+      Writes: 1001, with 62 new labels
+      Reads while trustworthy: 0 right, 0 uncertain, 0 wrong
+      Reads while in doubt: 0 right, 0 uncertain, 0 wrong
+      In doubt from tick 4, and after 1000 writes, NOT trustworthy yet, since controller 2 has a leftover version
+
+      """,
+  )
+}

@@ -82,3 +82,13 @@ test "a period of doubt runs from the first fault or doubt until trust is back" 
     "In doubt from tick 6, and after 1 write, trustworthy again at tick 8",
   ]
 }
+
+test "large counts are printed as plain digits" {
+  expect describe(:corrupted(:garble(1200))) == "FAULT: 1200 queued messages are garbled"
+
+  var report = Report { ..Report(false, shows_repairs: true), writes: 1_048_565, repairs: 1000 }
+  report.outage = Outage { began_at: 1000, writes_before: 0, repairs_before: 0 }
+  report.end_outage("done")
+  expect report.past_outages
+    == ["In doubt from tick 1000, and after 1048565 writes and 1000 repairs, done"]
+}

@@ -17,7 +17,7 @@ traffic 50
 END
 
 cat out
-grep -q 'Writes: 1048615,' out
+grep -q 'Writes: 1048615, with [0-9]* new labels' out
 grep -q 'Reads while trustworthy: [0-9]* right, 0 uncertain, 0 wrong' out
 grep -q 'Reads while in doubt: .* [1-9][0-9]* wrong' out
 grep -q 'trustworthy again' out
