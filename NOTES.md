@@ -48,6 +48,7 @@ break rule 9, so in this one case the rule wins over rule 15, and the writer rep
   is an ordinary one, and so is the factory's label with any other counter. If a scrambled writer's new
   label is the factory's own, its counter starts at 1.
 - A tariff is a whole number of 32 bits.
+- Every number in the timeline and the summary is printed as plain digits.
 - A request is sent again after each longest round trip, until a majority answers. A patrol is sent
   only once.
 - An operation that can't reach a majority stays open, and the script goes on. Until it ends, that

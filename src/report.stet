@@ -67,8 +67,8 @@ pub Report is Journal {
 
 fn Report.end_outage(edit self, ending: Str) {
   outage = @outage.take() else panic("trust is only lost by a fault or a doubt")
-  writes = (@writes - outage.writes_before).with_noun("write", "writes")
-  repairs = (@repairs - outage.repairs_before).with_noun("repair", "repairs")
+  writes = counted(@writes - outage.writes_before, "write", "writes")
+  repairs = counted(@repairs - outage.repairs_before, "repair", "repairs")
   done = if @shows_repairs { "{writes} and {repairs}" } else { writes }
   @past_outages.push("In doubt from tick {outage.began_at}, and after {done}, {ending}")
 }
@@ -78,13 +78,17 @@ pub fn Report.has_broken_trust(self) -> Bool { @trusted_reads.uncertain + @trust
 
 pub fn Report.print_summary(self, writes_asked: i128) {
   if @shows_timeline { Console.print("") }
-  Console.print("Writes: {@writes}, with {@new_labels.with_noun("new label", "new labels")}")
+  Console.print("Writes: {@writes}, with {counted(@new_labels, "new label", "new labels")}")
   if writes_asked != @writes { Console.print("Writes not done: {writes_asked - @writes}") }
   if @shows_repairs { Console.print("Repairs: {@repairs}") }
   Console.print("Reads while trustworthy: {@trusted_reads.summary()}")
   if @past_outages.is_empty() { return }
   Console.print("Reads while in doubt: {@other_reads.summary()}")
   for line in @past_outages { Console.print(line) }
+}
+
+fn counted(count: Int, singular: Str, plural: Str) -> Text {
+  "{count} {if count == 1 { singular } else { plural }}"
 }
 
 fn version_name(version: Version) -> Text { "L{version.label.id}.{version.counter}" }
@@ -127,7 +131,7 @@ fn describe(event: Event) -> Text {
     :corrupted(:max_counter(id)) => "FAULT: controller {id}'s counter is set to its maximum"
     :corrupted(:scramble(id)) => "FAULT: controller {id}'s memory is scrambled"
     :corrupted(:garble(count)) =>
-      "FAULT: {count.with_noun("queued message is", "queued messages are")} garbled"
+      "FAULT: {counted(count, "queued message is", "queued messages are")} garbled"
     :trusted => "RECOVERED: reads that begin from now on are trustworthy"
     :doubted(:too_few_copies) => "DOUBT: after a swap, a read could miss the latest tariff"
     :doubted(doubt) => "DOUBT: the writer's record no longer covers everyone: {explain(doubt)}"
