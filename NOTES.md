@@ -37,11 +37,10 @@ break rule 9, so in this one case the rule wins over rule 15, and the writer rep
 - Between a fault and recovery, reads may be wrong, and one controller's garbage may spread to all of
   them. Entries have no checksum.
 - A counter has 4 bits, a label has 33 numbers of 16 bits, and the writer's record has 32 labels.
-- A controller may be away for 512 writes (32 new labels). After that the writer has forgotten its
-  label, and a read that includes it is uncertain until a write or a repair beats it. That comes sooner
-  if others return with older labels meanwhile. After about a million writes the ids wrap around, and
+- A controller may be away for 512 writes, counted from the oldest version that it still has, other than
+  the factory's. README.md says what can shorten that. After about a million writes the ids wrap around, and
   for up to 512 writes its old label passes for the newest, so a read can be wrong, and spread the old
-  tariff. Corruption can bring both on sooner. The simulator withdraws its trust as soon as a new
+  tariff. Corruption can bring that on sooner. The simulator withdraws its trust as soon as a new
   version doesn't beat one that's still held.
 - There are 2 to 15 controllers, so that the record has room for two labels from each.
 - Controllers start with tariff 0 as the factory's version, L1.0. A later version that's printed as L1.0

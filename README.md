@@ -95,6 +95,22 @@ Patrols can't heal:
   than before.
 - **The reads that come first.** Until recovery, they may be wrong and spread garbage, as at tick 51.
 
+## How long a controller can be away
+The writer's record has 32 labels, and a label lasts for 16 writes. So a controller can be away for
+**512 writes, counted from the oldest version that it still has,** whether it holds that or an open read is
+working with it. After that, the writer may forget its label. A DOUBT line then says so, and a read that
+includes it is uncertain until a write or a repair beats it. The factory's version doesn't count, so a
+controller that has only that can be away for any number of writes.
+
+It can have fewer than 512 writes from when it's unplugged:
+- **It was already behind.** A write only waits for a majority, so with loss or delay, or a read open, its
+  oldest version may be from some writes earlier. Those count too.
+- **Another controller reports an older label meanwhile,** because it has been away too, or has fallen far
+  behind. The writer then keeps that label for longer, and each one can cost 16 writes.
+- **Faults and repairs use up the record.** Each label that's made before a counter has run its course, and
+  each label of garbage that the writer hears of, can cost 16 writes. A repair counts as a write, and after
+  a scramble of the writer, nothing of the record is left.
+
 ## Swapping a controller
 `replace C` takes no ticks. The new reader holds tariff 0 as L1.0, is unplugged if the old one was, and
 catches up from writes, reads and patrols. The factory's version is older than every other, however old
@@ -199,13 +215,11 @@ These rely on the simulator's bookkeeping, which is only tested:
 - When patrols and repairs begin, and that no step waits for them.
 - That a scrambled writer notices. A scramble draws all 64 bits of the checksum at random and only one
   value fits, so the chance of being fooled is one in 2^64.
-- That one controller can be away for 512 writes without causing doubt, if the others stay.
+- That one controller can be away for 512 writes from the oldest version that it has, with loss and delay
+  too, if the others stay.
 - That recoveries don't slow down with the number of writes that came before.
 - That each fault damages what it says and nothing else, and that a scramble reaches all of memory.
 - The network's loss and unplugging, scripts, options and what's printed.
-
-A bounded record has a limit: a controller that's away for too long comes back as a rival, with no
-corruption at all. NOTES.md has the numbers.
 
 ## The code
 The controllers' rules are in src/: `labels`, `versions`, `register`, `rounds`, `memo`, `writer`,

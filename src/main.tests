@@ -704,3 +704,21 @@ test "a full counter under the factory's label is an ordinary leftover" with sce
       """,
   )
 }
+
+test "a controller can be away for 512 writes from the version that it has" with scenarios {
+  script = "{writes(1, 15)}unplug 2\n{writes(16, 527)}plug 2\nunplug 1\nread 2"
+  expect_played("-n 3 -q", script, """
+    Writes: 527, with 32 new labels
+    Reads while trustworthy: 1 right, 0 uncertain, 0 wrong
+
+    """)
+}
+
+test "a controller that's behind as it leaves has fewer than 512 writes left" with scenarios {
+  input = "traffic 16\nunplug 2\ntraffic 512\nplug 2\nunplug 1\nread 2"
+  with_tool(() => {
+    timeline = run_command("play - -n 3 --seed 11", input: input).stdout
+    expect timeline.contains("DOUBT: the writer's record no longer covers everyone: controller 2")
+    expect timeline.contains("controller 2 is UNCERTAIN")
+  })
+}

@@ -252,6 +252,20 @@ test "a controller can be away for 512 writes, and no more, before it causes dou
   expect events.any(event => event is :doubted(_)) == (writes > 512)
 }
 
+test "another controller that comes back with an older label takes 16 writes off that limit" {
+  writes = each(496, 497)
+  var steps = List<Step>()
+  for tariff in 1..=31 + writes {
+    steps += [:start_write(u32(tariff)), :finish(0)]
+    if tariff == 1 { steps.push(:unplug(4)) }
+    if tariff == 31 { steps.push(:unplug(3)) }
+    if tariff == 40 { steps.push(:plug(4)) }
+  }
+
+  events = events_of(Setup { ..steady, controllers: 5 }, steps)
+  expect events.has(:doubted(:leftover(:controller(3)))) == (writes > 496)
+}
+
 const patrolled = Setup { ..steady, patrol: 10 }
 
 // The ticks at which this event happened.

@@ -680,3 +680,36 @@ test "whatever labels are in use, a swap ends trust only by leaving too few copi
     auditor.run(edit simulation, edit rng, rng.below(50))
   }
 }
+
+// The auditor's tariffs number the writes, and with no fault, each write makes one version.
+test "with loss and delay, a controller can be away for 512 writes from its oldest version" (
+  seed: u64,
+) {
+  var rng = random.stream(seed, 1), auditor = Auditor {}
+  conditions = Conditions { max_delay: rng.between(1, 6), loss: rng.below(40) }
+  var simulation = Simulation(Setup { controllers: rng.between(3, 5), conditions, seed })
+
+  // It leaves around the end of label L2, where being one write behind matters most.
+  leaves_at = rng.between(30, 35)
+  while auditor.asked.size <= leaves_at { auditor.run(edit simulation, edit rng, 1) }
+  simulation.unplug(2)
+  tariffs = simulation.nodes[2].controller.entries().map(kept => kept.tariff)
+  oldest = tariffs.filter(tariff => tariff != 0).min() else panic("it has heard of a write")
+
+  while auditor.newest_known < oldest + 512 or simulation.is_busy(writer_id) {
+    auditor.run(edit simulation, edit rng, 1, writes: auditor.asked.last() != oldest + 512)
+    expect auditor.is_trusted
+  }
+
+  // The writer forgets its label within the next 16 writes, unless it comes back.
+  comes_back = rng.below(2) == 0
+  if comes_back {
+    simulation.plug(2)
+    simulation.unplug(1)
+    auditor.run(edit simulation, edit rng, 200, writes: false)
+  } else {
+    while auditor.newest_known < oldest + 528 { auditor.run(edit simulation, edit rng, 1) }
+  }
+
+  expect Journal.events.has(:doubted(:leftover(:controller(2)))) == not comes_back
+}
