@@ -29,7 +29,8 @@ break rule 9, so in this one case the rule wins over rule 15, and the writer rep
 14. With no fault and nobody away for too long, swaps never lose a finished write: once everyone is in
     reach, reads alone bring back the tariff and trust.
 15. The factory's version never beats another, and every other beats it, even garbage. It's never a rival:
-    it causes no repair or new label, and takes no room in the record. The writer never makes it.
+    it causes no repair (except as above) or new label, and takes no room in the record. The writer never
+    makes it.
 16. A swap ends trust if it leaves too few copies, and in no other way.
 17. Writes done and not done add up to those that the script asked for.
 

@@ -65,7 +65,13 @@ pub fn Trust.note_issued(edit self, entry: Entry) {
   @sound.push(entry)
 }
 
+// The snapshot is from just after the swap, before the new controller has passed its entry on.
 pub fn Trust.note_swap(edit self, id: Size, snapshot: Snapshot) {
+  // A swap doesn't stand in for a write, and makes nothing but the factory's entry sound.
+  claim @since == old @since and @drained_at == old @drained_at
+  claim @sound.last() == (old @sound).last()
+  claim every entry in @sound { entry == register.factory_entry or (old @sound).has(entry) }
+
   @swapped_in.add(id)
   @admit_factory_entry(snapshot)
 }
