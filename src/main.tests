@@ -91,8 +91,9 @@ test "a storm ends in recovery" (seed: u64) with scenarios {
 }
 
 test "a storm can't corrupt more controllers than there are" with scenarios {
+  fault = each("--scramble", "--max-counters")
   with_tool(() => {
-    expect run_command("storm -n 3 --scramble 4")
+    expect run_command("storm -n 3 {fault} 4")
       == CommandResult { exit_code: 2, stderr: "meters: there are only 3 controllers to corrupt\n" }
   })
 }
@@ -720,5 +721,168 @@ test "a controller that's behind as it leaves has fewer than 512 writes left" wi
     timeline = run_command("play - -n 3 --seed 11", input: input).stdout
     expect timeline.contains("DOUBT: the writer's record no longer covers everyone: controller 2")
     expect timeline.contains("controller 2 is UNCERTAIN")
+  })
+}
+
+test "a script may have comments, blank lines, tabs and CR LF, and overlap operations"
+    with scenarios {
+  script = "# The evening tariff goes out while a meter is reading.\r\nwrite 25\r\n\r\n"
+    + "  start write\t4294967295   # the largest\r\nstart read 1\r\nwait 3\r\nread 2\r\n"
+  with_tool(() => {
+    write_file("day.txt", script)
+    expect run_command("play day.txt {steady}") == CommandResult {
+      stdout: """
+             4  wrote 25 as L1.1
+             8  wrote 4294967295 as L1.2
+             8  controller 1 read 25 (began at 4)
+            11  controller 2 read 4294967295 (began at 7)
+            13  the run ends, and reads are trustworthy
+
+        Writes: 2, with 0 new labels
+        Reads while trustworthy: 2 right, 0 uncertain, 0 wrong
+
+        """,
+    }
+  })
+}
+
+test "a full counter on a stale controller brings back an old tariff" with scenarios {
+  script = "write 25\nunplug 2\nwrite 30\nmax-counter 2\nplug 2\nunplug 0\nread 1\n"
+    + "plug 0\nwrite 35\nread 2"
+  expect_played("-n 3", script, """
+         4  wrote 25 as L1.1
+         4  controller 2 is unplugged
+         8  wrote 30 as L1.2
+         8  FAULT: controller 2's counter is set to its maximum
+         8  controller 2 is plugged in
+         8  controller 0 is unplugged
+        12  controller 1 read 25, which is WRONG (began at 8)
+        12  controller 0 is plugged in
+        14  L1.2 has a rival, so the writer makes label L2
+        16  wrote 35 as L2.0
+        16  RECOVERED: reads that begin from now on are trustworthy
+        20  controller 2 read 35 (began at 16)
+        22  the run ends, and reads are trustworthy
+
+    Writes: 3, with 1 new label
+    Reads while trustworthy: 1 right, 0 uncertain, 0 wrong
+    Reads while in doubt: 0 right, 0 uncertain, 1 wrong
+    In doubt from tick 8, and after 1 write, trustworthy again at tick 16
+
+    """)
+}
+
+test "writes heal a controller that was away for too long" with scenarios {
+  script = "write 1\nunplug 2\n{writes(2, 528)}plug 2\nunplug 1\nread 2\n"
+    + "plug 1\nwrite 600\nwrite 601\nread 2"
+  expect_played("-n 3 -q", script, """
+    Writes: 530, with 34 new labels
+    Reads while trustworthy: 1 right, 0 uncertain, 0 wrong
+    Reads while in doubt: 0 right, 1 uncertain, 0 wrong
+    In doubt from tick 2110, and after 3 writes, trustworthy again at tick 2122
+
+    """)
+}
+
+test "a garble that hits nothing is in the timeline, but causes no doubt" with scenarios {
+  script = "write 25\nwait 5\ngarble 3\nread 1"
+  expect_played("-n 3", script, """
+         4  wrote 25 as L1.1
+         9  FAULT: 0 queued messages are garbled
+        13  controller 1 read 25 (began at 9)
+        15  the run ends, and reads are trustworthy
+
+    Writes: 1, with 0 new labels
+    Reads while trustworthy: 1 right, 0 uncertain, 0 wrong
+
+    """)
+}
+
+test "of four controllers, two may be swapped at once, but not three" with scenarios {
+  script = "write 25\nreplace 1\nreplace 2\nread 3\nreplace 1\nreplace 2\nreplace 3"
+  expect_played("-n 4", script, """
+         4  wrote 25 as L1.1
+         4  controller 1 is replaced
+         4  controller 2 is replaced
+         8  controller 3 read 25 (began at 4)
+         8  controller 1 is replaced
+         8  controller 2 is replaced
+         8  controller 3 is replaced
+         8  DOUBT: after a swap, a read could miss the latest tariff
+        10  the run ends, and reads aren't trustworthy: too few controllers hold the latest tariff
+
+    Writes: 1, with 0 new labels
+    Reads while trustworthy: 1 right, 0 uncertain, 0 wrong
+    Reads while in doubt: 0 right, 0 uncertain, 0 wrong
+    In doubt from tick 8, and after 0 writes, NOT trustworthy yet, since too few controllers hold the latest tariff
+
+    """)
+}
+
+test "trust comes back once the last old copy of the factory's entry is swapped out"
+    with scenarios {
+  script = "unplug 3\nunplug 4\nmax-counter 1\nwrite 25\nreplace 3\nwait 20\nread 1\n"
+    + "replace 4\nread 2"
+  expect_played("-n 5 --patrol 10", script, """
+         0  controller 3 is unplugged
+         0  controller 4 is unplugged
+         0  FAULT: controller 1's counter is set to its maximum
+         2  L1.0 has a rival, so the writer makes label L2
+         4  wrote 25 as L2.0
+         4  controller 3 is replaced
+        28  controller 1 read 25 (began at 24)
+        28  controller 4 is replaced
+        29  RECOVERED: reads that begin from now on are trustworthy
+        32  controller 2 read 25 (began at 28)
+        34  the run ends, and reads are trustworthy
+
+    Writes: 1, with 1 new label
+    Repairs: 0
+    Reads while trustworthy: 0 right, 0 uncertain, 0 wrong
+    Reads while in doubt: 2 right, 0 uncertain, 0 wrong
+    In doubt from tick 0, and after 1 write and 0 repairs, trustworthy again at tick 29
+
+    """)
+}
+
+test "after a storm that scrambles the writer, only a write brings recovery" with scenarios {
+  storm = "storm -n 3 --before 1 --scramble 3 --max-counters 1 --patrol 20 --idle 40 --after 2"
+  with_tool(() => {
+    expect run_command("{storm} --seed 2") == CommandResult {
+      stdout: """
+            13  controller 2 read 0 (began at 3)
+            18  controller 1 read 0 (began at 8)
+            28  wrote 1 as L1.1
+            35  controller 1 read 1 (began at 21)
+            35  FAULT: controller 0's memory is scrambled
+            35  FAULT: controller 1's memory is scrambled
+            35  FAULT: controller 2's memory is scrambled
+            35  FAULT: controller 1's counter is set to its maximum
+            35  FAULT: 2 queued messages are garbled
+            42  L1.11 has a rival, so the writer makes label L8
+            47  controller 0 finished an operation that nobody asked for
+            53  controller 1 finished an operation that nobody asked for
+            60  the writer has lost its tariff, and needs a new write
+            70  controller 2 is UNCERTAIN: no single newest version (began at 64)
+            74  controller 1 is UNCERTAIN: no single newest version (began at 68)
+            78  controller 2 is UNCERTAIN: no single newest version (began at 72)
+            87  L8.0 has a rival, so the writer makes label L9
+            93  wrote 2 as L9.0
+            94  controller 2 is UNCERTAIN: no single newest version (began at 85)
+           100  RECOVERED: reads that begin from now on are trustworthy
+           102  controller 1 read 2 (began at 94)
+           122  controller 2 read 2 (began at 113)
+           127  wrote 3 as L9.1
+           129  controller 1 read 2 (began at 115)
+           139  the run ends, and reads are trustworthy
+
+        Writes: 3, with 2 new labels
+        Repairs: 0
+        Reads while trustworthy: 5 right, 0 uncertain, 0 wrong
+        Reads while in doubt: 1 right, 4 uncertain, 0 wrong
+        In doubt from tick 35, and after 1 write and 0 repairs, trustworthy again at tick 100
+
+        """,
+    }
   })
 }
