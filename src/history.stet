@@ -2,14 +2,14 @@
 import ./register { Tariff }
 
 // `writes` has the factory's tariff, and then that of each write that has begun. `floor` is the
-// position there of the newest one that's known to have taken effect, and `floor_at_fault` is
-// what that was at the last fault, or when trust last ended after a swap.
+// position there of the newest one that's known to have taken effect. `lookback_floor` is that of
+// the oldest one that a read which began in doubt is taken to have returned.
 pub type History {
   pub readonly writes: List<Tariff>,
   pub readonly floor: Size = 0,
-  pub readonly floor_at_fault: Size = 0,
+  pub readonly lookback_floor: Size = 0,
 }
-  claim @floor_at_fault <= @floor < @writes.size
+  claim @lookback_floor <= @floor < @writes.size
 
 pub fn History.new(factory: Tariff) -> History { History { writes: [factory] } }
 
@@ -17,7 +17,7 @@ pub fn History.latest(self) -> Tariff { @writes[@writes.size - 1] }
 
 pub fn History.begin_write(edit self, tariff: Tariff) { @writes.push(tariff) }
 pub fn History.finish_write(edit self) { @floor = @writes.size - 1 }
-pub fn History.note_fault(edit self) { @floor_at_fault = @floor }
+pub fn History.limit_lookback(edit self) { @lookback_floor = @floor }
 
 // Finds the write that a read returned, given the floor when that read began. With none, the read
 // is wrong: its tariff was out of date, or was never written. If a tariff was written more than

@@ -34,7 +34,7 @@ type Player { simulation: Simulation, rng: random.Rng }
 pub fn play(setup: Setup, steps: [Step]) {
   var player = Player { simulation: Simulation(setup), rng: random.stream(setup.seed, 1) }
   for step in steps { player.perform(step) }
-  player.simulation.stop_patrols()
+  player.simulation.note_script_over()
   player.finish_repair()
   for id in 0..setup.controllers { player.perform(:finish(id)) }
   player.simulation.end()

@@ -28,8 +28,9 @@ pub type Simulation {
   network: Network,
   history: History,
   trust: Trust = Trust(),
-  has_issued: Bool = false,
-  swaps: Int = 0,
+  needs_review: Bool = false,  // Whether this tick has changed the entries in use, or what's sound.
+  last_serial: Int = 0,
+  has_swapped: Bool = false,
   patrol_period: Size,
   is_script_over: Bool = false,
   has_reported_loss: Bool = false,  // Of the writer's tariff, since it was last scrambled.
@@ -78,8 +79,8 @@ pub fn Simulation.can_reach_majority(self, id: Size) -> Bool {
   plugged[id] and 2 * plugged.count(is_plugged => is_plugged) > @size()
 }
 
-fn Simulation.is_patrolling(self) -> Bool { @patrol_period > 0 and not @is_script_over }
-pub fn Simulation.stop_patrols(edit self) { @is_script_over = true }
+pub fn Simulation.note_script_over(edit self) { @is_script_over = true }
+fn Simulation.may_patrol_or_repair(self) -> Bool { @patrol_period > 0 and not @is_script_over }
 
 pub fn Simulation.note(self, event: events.Event) { Journal.note(@now, event) }
 
@@ -113,8 +114,9 @@ pub fn Simulation.replace_reader(edit self, id: Size) {
   // It never grants trust, or begins a trusted period again.
   claim @trust.since is none or @trust.since == old @trust.since
 
-  @swaps += 1
-  @nodes[id] = Node { controller: Controller(id, @size()), serial: @swaps }
+  @has_swapped = true
+  @last_serial += 1
+  @nodes[id] = Node { controller: Controller(id, @size()), serial: @last_serial }
   @note(:replaced(id))
   @trust.note_swap(id, @snapshot())
   if @trust.since is not none { @review_trust() }
@@ -127,7 +129,7 @@ pub fn Simulation.corrupt(edit self, fault: Fault, seed: u64) {
   } else {
     @trust.since is none
       and @trust.sound.is_empty()
-      and @history.floor_at_fault == old @history.floor
+      and @history.lookback_floor == old @history.floor
       and @trust.drained_at == @now + 2 * @network.conditions.max_delay
   }
 
@@ -164,7 +166,7 @@ pub fn Simulation.corrupt(edit self, fault: Fault, seed: u64) {
 
 fn Simulation.note_fault(edit self) {
   @trust.note_fault(@now + @round_trip())
-  @history.note_fault()
+  @history.limit_lookback()
 }
 
 pub fn Simulation.start_write(edit self, tariff: Tariff) {
@@ -223,18 +225,18 @@ pub fn Simulation.tick(edit self) {
     if @now - @nodes[id].sent_at >= @round_trip() { @broadcast(id) }
   }
 
-  if @is_patrolling() and @now % @patrol_period == 0 and @is_idle(writer_id) { @patrol() }
+  if @may_patrol_or_repair() and @now % @patrol_period == 0 and @is_idle(writer_id) { @patrol() }
 
   // Apart from a fault or a swap, only a new version can end a trusted period, or the end of an
   // operation, which may have counted a controller that's since been replaced.
-  may_be_short = @swaps > 0 and @history.floor != floor
-  if replace(edit @has_issued, false) or may_be_short or @trust.since is none { @review_trust() }
+  may_be_short = @has_swapped and @history.floor != floor
+  if replace(edit @needs_review, false) or may_be_short or @trust.since is none { @review_trust() }
 }
 
 fn Simulation.patrol(edit self) {
   // It brings in no leftover. If it changes what's sound, trust is reviewed.
-  claim if not @has_issued {
-    not old @has_issued and identical(@trust, old @trust) and every entry: Entry {
+  claim if not @needs_review {
+    not old @needs_review and identical(@trust, old @trust) and every entry: Entry {
       if @has_anywhere(entry) { (old self).has_anywhere(entry) or @trust.sound.has(entry) }
     }
   }
@@ -257,8 +259,8 @@ fn Simulation.patrol(edit self) {
   // The first patrol since a fault stands in for a write, unless there has been one.
   entry = request.entry() else panic("a patrol is always a store")
   if @trust.sound.last() != entry {
-    @trust.note_issued(entry)
-    @has_issued = true
+    @trust.note_sound(entry)
+    @needs_review = true
   }
 }
 
@@ -282,10 +284,10 @@ spec fn Simulation.is_memo_true(self) -> Bool {
     and (role.memo.tariff() is none or role.memo.tariff() == @history.latest())
 }
 
-// Unless the writer has made a version since then, trust is as it was, and each entry is a copy of
+// Unless a review has become due since then, trust is as it was, and each entry is a copy of
 // one that was there.
 spec fn Simulation.only_copies(self, before: Simulation) -> Bool {
-  if not @has_issued {
+  if not @needs_review {
     identical(@trust, before.trust) and every entry: Entry {
       if @has_anywhere(entry) { before.has_anywhere(entry) }
     }
@@ -312,7 +314,7 @@ fn Simulation.review_trust(edit self) {
     some(doubt) => if was_trusted {
       // As after a fault, `judge` looks back no further than this. If a lucky read then rules out
       // too much, the outlooks show it.
-      if @swaps > 0 { @history.note_fault() }
+      if @has_swapped { @history.limit_lookback() }
       @note(:doubted(doubt))
     }
     none => if not was_trusted { @note(:trusted) }
@@ -350,7 +352,7 @@ fn Simulation.snapshot(self) -> Snapshot {
 // For a read that begins now, and for each trusted one that has yet to choose its entry. Until the
 // first swap, no controller has gone back to an older entry without a fault, so none is at risk.
 fn Simulation.outlooks(self) -> List<Outlook> {
-  if @swaps == 0 { return [] }
+  if not @has_swapped { return [] }
 
   held: List<List<Entry>> = @nodes.map(node => [node.controller.held])
   var outlooks: List<Outlook> = [
@@ -409,8 +411,8 @@ fn Simulation.writer(self) -> read Writer {
 
 fn Simulation.hand_over(edit self, envelope: Envelope) {
   // A message brings in no entry but its own, unless the writer makes a version.
-  claim if not @has_issued {
-    not old @has_issued and identical(@trust, old @trust) and every entry: Entry {
+  claim if not @needs_review {
+    not old @needs_review and identical(@trust, old @trust) and every entry: Entry {
       if @has_anywhere(entry) {
         (old self).has_anywhere(entry) or envelope.message.carries(entry)
       }
@@ -439,7 +441,7 @@ fn Simulation.hand_over(edit self, envelope: Envelope) {
 
   before = @writer().issuer.latest
   match @nodes[id].controller.receive(envelope.sender, envelope.message) {
-    :nothing => if @is_patrolling() and envelope.message is :reply(reply) {
+    :nothing => if @may_patrol_or_repair() and envelope.message is :reply(reply) {
       @repair_if_rival(id, envelope.sender, reply.held)
     }
     :answer(reply) => @network.send(@now, id, envelope.sender, reply, envelope.asker)
@@ -461,8 +463,8 @@ fn Simulation.repair_if_rival(edit self, id: Size, reporter: Size, shown: Entry)
 fn Simulation.note_issued(edit self, before: Version) {
   :storing(entry) = @writer().phase else panic("the writer's new round is always a store")
   if entry.version.label != before.label { @note(:relabeled(before, entry.version)) }
-  if @nodes[writer_id].call is not none { @trust.note_issued(entry) }
-  @has_issued = true
+  if @nodes[writer_id].call is not none { @trust.note_sound(entry) }
+  @needs_review = true
 }
 
 fn Simulation.finish_call(edit self, id: Size, outcome: Outcome) {
@@ -488,7 +490,7 @@ fn Simulation.judge(edit self, call: Call, tariff: Tariff) -> Answer {
 
   // Later reads are then held to that write, unless they're already held to a newer one.
   claim @history.writes == old @history.writes
-  spec oldest = min(call.floor, old @history.floor_at_fault)
+  spec oldest = min(call.floor, old @history.lookback_floor)
   spec began_in_past_doubt = old @trust.since is some(since) and call.began_at < since
   spec earliest = if began_in_past_doubt { oldest } else { call.floor }
   claim @history.floor
@@ -504,7 +506,7 @@ fn Simulation.judge(edit self, call: Call, tariff: Tariff) -> Answer {
   // same tariff. That write can't be a leftover from before the fault, so the read holds trusted
   // ones to the first write of its tariff since then.
   may_be_lucky = @trust.since is not none and not @trust.covers(call.began_at)
-  floor = if may_be_lucky { min(call.floor, @history.floor_at_fault) } else { call.floor }
+  floor = if may_be_lucky { min(call.floor, @history.lookback_floor) } else { call.floor }
   write = @history.source(tariff, floor) else panic("a lower floor allows the same writes")
   @history.mark_seen(write)
   :right(tariff)

@@ -57,7 +57,8 @@ pub fn Trust.note_fault(edit self, drained_at: Int) {
   self = Trust { since: none, sound: [], drained_at, has_old_factory_entry: true }
 }
 
-pub fn Trust.note_issued(edit self, entry: Entry) {
+// The writer has made this entry for a write or a repair, or has sent it in a patrol.
+pub fn Trust.note_sound(edit self, entry: Entry) {
   claim @sound.last() == entry and @since == old @since and @drained_at == old @drained_at
   claim every kept in @sound { kept == entry or (old @sound).has(kept) }
 

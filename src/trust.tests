@@ -13,7 +13,7 @@ test "after a fault, trust needs a write, no leftovers and a drained network" {
 
   trust.note_fault(20)
   expect trust.review(10, holding([before, before, before])) == :needs_write
-  trust.note_issued(after)
+  trust.note_sound(after)
   expect trust.review(11, holding([after, after, before])) == :leftover(:controller(2))
   expect trust.review(19, holding([after, after, after])) == :late_replies
   expect not trust.covers(19)
@@ -26,7 +26,7 @@ test "trust doesn't come back until the last write is done and on a majority" {
   last = entry(2, [1], 1, 30)
   var trust = Trust()
   trust.note_fault(0)
-  for issued in [earlier, last] { trust.note_issued(issued) }
+  for issued in [earlier, last] { trust.note_sound(issued) }
   expect trust.review(1, holding([last, earlier, earlier])) == :needs_write
   expect trust.review(2, Snapshot { ..holding([last, last, earlier]), is_writing: true })
     == :needs_write
@@ -37,7 +37,7 @@ test "trust is lost when a new version doesn't beat one that's still held" {
   unrelated = entry(40, [39], 0, 25)
   earlier = entry(1, [0], 1, 10)
   var trust = Trust()
-  for issued in [earlier, unrelated] { trust.note_issued(issued) }
+  for issued in [earlier, unrelated] { trust.note_sound(issued) }
   expect trust.review(5, holding([unrelated, earlier])) == :leftover(:controller(1))
   expect not trust.covers(5)
 }
@@ -47,9 +47,9 @@ test "a second fault makes the first one's repair a leftover, and starts the wai
   later = entry(2, [1], 1, 30)
   var trust = Trust()
   trust.note_fault(10)
-  trust.note_issued(repair)
+  trust.note_sound(repair)
   trust.note_fault(20)
-  trust.note_issued(later)
+  trust.note_sound(later)
   expect trust.review(15, holding([later, later, repair])) == :leftover(:controller(2))
   expect trust.review(16, holding([later, later, later])) == :late_replies
 }
@@ -59,7 +59,7 @@ test "half of the controllers aren't enough for trust to come back" {
   last = entry(2, [1], 1, 30)
   var trust = Trust()
   trust.note_fault(0)
-  for issued in [earlier, last] { trust.note_issued(issued) }
+  for issued in [earlier, last] { trust.note_sound(issued) }
   expect trust.review(1, holding([last, last, earlier, earlier])) == :needs_write
 }
 
@@ -75,7 +75,7 @@ test "a swap keeps trust whether or not the versions in sight list the factory's
   earlier = entry(40, [39], 0, 25)
   last = entry(41, [40, 1], 0, 30)
   var trust = Trust()
-  for issued in [earlier, last] { trust.note_issued(issued) }
+  for issued in [earlier, last] { trust.note_sound(issued) }
   snapshot = holding([last, each(earlier, last), register.factory_entry])
   trust.note_swap(2, snapshot)
   expect trust.review(1, snapshot) is none
