@@ -1,5 +1,5 @@
 // Runs a cluster of controllers on the simulated network, one tick at a time, and judges its reads.
-part simulation/faults
+part simulation/faults, simulation/patrols
 
 import random
 import ./controller { Controller, writer_id }
@@ -80,9 +80,6 @@ pub fn Simulation.can_reach_majority(self, id: Size) -> Bool {
   plugged = List.filled_by(@size(), other => @network.is_plugged(other))
   plugged[id] and 2 * plugged.count(is_plugged => is_plugged) > @size()
 }
-
-pub fn Simulation.note_script_over(edit self) { @is_script_over = true }
-fn Simulation.may_patrol_or_repair(self) -> Bool { @patrol_period > 0 and not @is_script_over }
 
 pub fn Simulation.note(self, event: events.Event) { Journal.note(@now, event) }
 
@@ -180,43 +177,12 @@ pub fn Simulation.tick(edit self) {
     if @now - @nodes[id].sent_at >= @round_trip() { @broadcast(id) }
   }
 
-  if @may_patrol_or_repair() and @now % @patrol_period == 0 and @is_idle(writer_id) { @patrol() }
+  if @is_patrol_due() { @patrol() }
 
   // Apart from a fault or a swap, only a new version can end a trusted period, or the end of an
   // operation, which may have counted a controller that's since been replaced.
   may_be_short = @has_swapped and @history.floor != floor
   if replace(edit @needs_review, false) or may_be_short or @trust.since is none { @review_trust() }
-}
-
-fn Simulation.patrol(edit self) {
-  // It brings in no leftover. If it changes what's sound, trust is reviewed.
-  claim if not @needs_review {
-    not old @needs_review and identical(@trust, old @trust) and every entry: Entry {
-      if @has_anywhere(entry) { (old self).has_anywhere(entry) or @trust.sound.has(entry) }
-    }
-  }
-
-  // It changes no controller, and so uses up no version. All that it sends is the writer's last
-  // entry.
-  claim identical(@nodes, old @nodes)
-  claim every envelope in @network.queue {
-    (old @network.queue).has(envelope)
-      or (envelope.message is :request(_, :store(sent)) and sent == @writer().memo.last_entry())
-  }
-
-  request = @nodes[writer_id].controller.patrol() else {
-    if not replace(edit @has_reported_loss, true) { @note(:lost_tariff) }
-    return
-  }
-
-  for recipient in 0..@size() { @network.send(@now, writer_id, recipient, request) }
-
-  // The first patrol since a fault stands in for a write, unless there has been one.
-  entry = request.entry() else panic("a patrol is always a store")
-  if @trust.sound.last() != entry {
-    @trust.note_sound(entry)
-    @needs_review = true
-  }
 }
 
 // Whether any controller or queued message has this entry.
@@ -232,12 +198,6 @@ spec fn Simulation.has_no_leftover(self) -> Bool {
 }
 
 spec fn Simulation.is_trust_earned(self) -> Bool { @trust.since is none or @has_no_leftover() }
-
-// Whether the writer's tariff for patrols and repairs, if it has one, is the last one asked for.
-spec fn Simulation.is_memo_true(self) -> Bool {
-  @nodes.get(writer_id)?.controller.role is some(:writer(role))
-    and (role.memo.tariff() is none or role.memo.tariff() == @history.latest())
-}
 
 // Unless a review has become due since then, trust is as it was, and each entry is a copy of
 // one that was there.
@@ -406,13 +366,6 @@ fn Simulation.hand_over(edit self, envelope: Envelope) {
     }
     :finished(outcome) => @finish_call(id, outcome)
   }
-}
-
-// The history doesn't hear of a repair, since its tariff is that of the last write, which is done.
-fn Simulation.repair_if_rival(edit self, id: Size, reporter: Size, shown: Entry) {
-  if not @nodes[id].controller.start_repair(shown) { return }
-  @note(:rival_reported(reporter, shown.version))
-  @begin_call(id, is_repair: true)
 }
 
 fn Simulation.note_issued(edit self, before: Version) {
