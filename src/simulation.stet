@@ -1,5 +1,10 @@
-// Runs a cluster of controllers on the simulated network, one tick at a time, and judges its reads.
-part simulation/faults, simulation/patrols, simulation/swaps, simulation/verdicts
+// Runs a cluster of controllers on the simulated network, one tick at a time. This file starts
+// their operations and moves their messages, and each other job has a part of its own.
+part simulation/faults
+part simulation/patrols
+part simulation/swaps
+part simulation/reviews
+part simulation/verdicts
 
 import random
 import ./controller { Controller, writer_id }
@@ -75,6 +80,11 @@ pub fn Simulation.is_repairing(self, id: Size) -> Bool { @nodes[id].call?.is_rep
 
 // Whether a new operation would have to wait. A repair holds nothing up, since a write replaces it.
 pub fn Simulation.is_busy(self, id: Size) -> Bool { not @is_idle(id) and not @is_repairing(id) }
+
+fn Simulation.writer(self) -> read Writer {
+  :writer(role) = @nodes[writer_id].controller.role else panic("controller 0 is the writer")
+  role
+}
 
 pub fn Simulation.can_reach_majority(self, id: Size) -> Bool {
   plugged = List.filled_by(@size(), other => @network.is_plugged(other))
@@ -157,107 +167,6 @@ pub fn Simulation.tick(edit self) {
   if replace(edit @needs_review, false) or may_be_short or @trust.since is none { @review_trust() }
 }
 
-// Whether any controller or queued message has this entry.
-spec fn Simulation.has_anywhere(self, entry: Entry) -> Bool {
-  (any node in @nodes { node.controller.keeps(entry) })
-    or any envelope in @network.queue { envelope.message.carries(entry) }
-}
-
-spec fn Simulation.has_no_leftover(self) -> Bool {
-  every entry: Entry {
-    if @has_anywhere(entry) { @trust.sound.has(entry) }
-  }
-}
-
-spec fn Simulation.is_trust_earned(self) -> Bool { @trust.since is none or @has_no_leftover() }
-
-// Unless a review has become due since then, trust is as it was, and each entry is a copy of
-// one that was there.
-spec fn Simulation.only_copies(self, before: Simulation) -> Bool {
-  if not @needs_review {
-    identical(@trust, before.trust) and every entry: Entry {
-      if @has_anywhere(entry) { before.has_anywhere(entry) }
-    }
-  }
-}
-
-// What has to be so before trust comes back.
-spec fn Simulation.has_recovered(self) -> Bool {
-  @has_no_leftover()
-    and @trust.sound.last() is some(latest)
-    and @nodes[writer_id].controller.role.is_idle()
-    and 2 * @nodes.count(node => node.controller.held == latest) > @nodes.size
-    and @now >= @trust.drained_at
-}
-
-fn Simulation.review_trust(edit self) {
-  claim if @trust.since is not none { @has_no_leftover() }
-  claim if old @trust.since is none { (@trust.since is not none) == @has_recovered() }
-
-  was_trusted = @trust.since is not none
-  snapshot = @snapshot()
-  @trust.admit_factory_entry(snapshot)
-  match @trust.review(@now, snapshot) {
-    some(doubt) => if was_trusted {
-      // As after a fault, `judge` looks back no further than this. If a lucky read then rules out
-      // too much, the outlooks show it.
-      if @has_swapped { @history.limit_lookback() }
-      @note(:doubted(doubt))
-    }
-    none => if not was_trusted { @note(:trusted) }
-  }
-}
-
-fn Simulation.snapshot(self) -> Snapshot {
-  claim every entry: Entry {
-    result.sightings.any(seen => seen.entry == entry) == @has_anywhere(entry)
-  }
-
-  var sightings = List<Sighting>()
-  for id, node in @nodes {
-    for entry in node.controller.entries() {
-      sightings.push(Sighting { place: :controller(id), entry })
-    }
-  }
-
-  for envelope in @network.queue {
-    if envelope.message.entry() is some(entry) {
-      sightings.push(Sighting { place: :network, entry })
-    }
-  }
-
-  held = @nodes.map(node => node.controller.held)
-  Snapshot {
-    sightings,
-    held,
-    is_writing: not @is_idle(writer_id),
-    lack: @lack(),
-    outlooks: @outlooks(),
-  }
-}
-
-// What the writer would have to do next for trust to come back. With patrols, it may not be a
-// write.
-fn Simulation.lack(self) -> Doubt {
-  if @is_repairing(writer_id) { return :needs_repair }
-  if @patrol_period > 0 and @writer().last_entry() is not none {
-    :needs_patrol
-  } else {
-    :needs_write
-  }
-}
-
-// Lets the last messages arrive, and says whether any doubt is left.
-pub fn Simulation.end(edit self) {
-  for _ in 0..@round_trip() { @tick() }
-  @note(:ended(@trust.doubt(@now, @snapshot())))
-}
-
-fn Simulation.writer(self) -> read Writer {
-  :writer(role) = @nodes[writer_id].controller.role else panic("controller 0 is the writer")
-  role
-}
-
 fn Simulation.hand_over(edit self, envelope: Envelope) {
   // A message brings in no entry but its own, unless the writer makes a version.
   claim if not @needs_review {
@@ -307,4 +216,20 @@ fn Simulation.note_issued(edit self, before: Version) {
   if entry.version.label != before.label { @note(:relabeled(before, entry.version)) }
   if @nodes[writer_id].call is not none { @trust.note_sound(entry) }
   @needs_review = true
+}
+
+// Unless a review has become due since then, trust is as it was, and each entry is a copy of
+// one that was there.
+spec fn Simulation.only_copies(self, before: Simulation) -> Bool {
+  if not @needs_review {
+    identical(@trust, before.trust) and every entry: Entry {
+      if @has_anywhere(entry) { before.has_anywhere(entry) }
+    }
+  }
+}
+
+// Lets the last messages arrive, and says whether any doubt is left.
+pub fn Simulation.end(edit self) {
+  for _ in 0..@round_trip() { @tick() }
+  @note(:ended(@trust.doubt(@now, @snapshot())))
 }

@@ -42,15 +42,15 @@ test "trust is lost when a new version doesn't beat one that's still held" {
   expect not trust.covers(5)
 }
 
-test "a second fault makes the first one's repair a leftover, and starts the wait again" {
-  repair = entry(2, [1], 0, 25)
+test "a second fault makes a write since the first a leftover, and starts the wait again" {
+  earlier = entry(2, [1], 0, 25)
   later = entry(2, [1], 1, 30)
   var trust = Trust()
   trust.note_fault(10)
-  trust.note_sound(repair)
+  trust.note_sound(earlier)
   trust.note_fault(20)
   trust.note_sound(later)
-  expect trust.review(15, holding([later, later, repair])) == :leftover(:controller(2))
+  expect trust.review(15, holding([later, later, earlier])) == :leftover(:controller(2))
   expect trust.review(16, holding([later, later, later])) == :late_replies
 }
 
