@@ -2,13 +2,14 @@
 import random
 import server/scenarios { CommandResult, run_command, write_file }
 import ./events { Answer, Reading }
+import ./helpers { steady }
 
 fn with_tool(scene: fn()) {
   scenarios.run(main, autostart: false, files: [("script", "write 25\nread 2\n")], scene)
 }
 
-// With no loss and a delay of one tick, every operation takes four ticks.
-const steady = "-n 3 --loss 0 --delay 1"
+// The options that give `steady` its network.
+const steady_network = "--loss {steady.conditions.loss} --delay {steady.conditions.max_delay}"
 
 test "a script from a file or from standard input prints a timeline" with scenarios {
   expected = CommandResult {
@@ -18,8 +19,8 @@ test "a script from a file or from standard input prints a timeline" with scenar
   }
 
   with_tool(() => {
-    expect run_command("{steady} play script") == expected
-    expect run_command("play - {steady}", input: "write 25\nread 2") == expected
+    expect run_command("-n 3 {steady_network} play script") == expected
+    expect run_command("play - -n 3 {steady_network}", input: "write 25\nread 2") == expected
   })
 }
 
@@ -50,7 +51,7 @@ test "bad input is refused before anything runs" with scenarios {
 test "the summary says when reads became trustworthy again" with scenarios {
   input = "write 25\nmax-counter 0\nmax-counter 1\nread 1\nwrite 30\nread 2"
   with_tool(() => {
-    expect run_command("{steady} play -", input: input) == CommandResult {
+    expect run_command("-n 3 {steady_network} play -", input: input) == CommandResult {
       stdout: """
              4  wrote 25 as L1.1
              4  FAULT: controller 0's counter is set to its maximum
@@ -74,11 +75,15 @@ test "the summary says when reads became trustworthy again" with scenarios {
 
 test "the summary says why reads aren't trustworthy yet" with scenarios {
   with_tool(() => {
-    expect run_command("{steady} -q play -", input: "unplug 2\nscramble 2\nwrite 25").stdout
+    expect run_command(
+      "-n 3 {steady_network} -q play -",
+      input: "unplug 2\nscramble 2\nwrite 25",
+    ).stdout
       .ends_with(
         "tick 0, and after 1 write, NOT trustworthy yet, since controller 2 has a leftover version\n"
       )
-    expect not run_command("{steady} -q play -", input: "garble 5").stdout.contains("doubt")
+    expect not run_command("-n 3 {steady_network} -q play -", input: "garble 5").stdout
+      .contains("doubt")
   })
 }
 
@@ -120,7 +125,7 @@ test "the exit code is 1 once a trustworthy read has failed, whatever follows it
 test "the timeline shows a controller that's cut off, and then its read" with scenarios {
   input = "unplug 1\nread 1\nstart read 1\nplug 1"
   with_tool(() => {
-    expect run_command("{steady} play -", input: input).stdout.lines()[..5] == [
+    expect run_command("-n 3 {steady_network} play -", input: input).stdout.lines()[..5] == [
       "     0  controller 1 is unplugged",
       "     0  controller 1 is waiting for a majority",
       "     0  controller 1 is still waiting for a majority, and takes nothing new",
@@ -147,7 +152,7 @@ test "the seed chooses a storm's victims" with scenarios {
   with_tool(() => {
     var timelines = ""
     for seed in 1..=12 {
-      timelines += run_command("{steady} storm --scramble 1 --seed {seed}").stdout
+      timelines += run_command("-n 3 {steady_network} storm --scramble 1 --seed {seed}").stdout
     }
 
     for id in 0..3 {
@@ -181,16 +186,18 @@ test "the example does what its comments say" with scenarios {
 
 test "the timeline says when the writer has lost its tariff" with scenarios {
   with_tool(() => {
-    timeline = run_command("{steady} play - --patrol 50", input: "scramble 0\nwait 200").stdout
+    timeline =
+      run_command("-n 3 {steady_network} play - --patrol 50", input: "scramble 0\nwait 200").stdout
     expect timeline.lines().filter(line => line.contains("lost"))
       == ["    50  the writer has lost its tariff, and needs a new write"]
-    expect not run_command("{steady} play -", input: "scramble 0\nwait 200").stdout.contains("lost")
+    expect not run_command("-n 3 {steady_network} play -", input: "scramble 0\nwait 200").stdout
+      .contains("lost")
   })
 }
 
 fn expect_played(options: Str, script: Str, stdout: Str) {
   with_tool(() => {
-    expect run_command("play - --loss 0 --delay 1 {options}", input: script)
+    expect run_command("play - {steady_network} {options}", input: script)
       == CommandResult { stdout }
   })
 }
@@ -730,7 +737,7 @@ test "a script may have comments, blank lines, tabs and CR LF, and overlap opera
     + "  start write\t4294967295   # the largest\r\nstart read 1\r\nwait 3\r\nread 2\r\n"
   with_tool(() => {
     write_file("day.txt", script)
-    expect run_command("play day.txt {steady}") == CommandResult {
+    expect run_command("play day.txt -n 3 {steady_network}") == CommandResult {
       stdout: """
              4  wrote 25 as L1.1
              8  wrote 4294967295 as L1.2

@@ -1,5 +1,5 @@
 import ./events { Answer, Event, Journal }
-import ./helpers { Recorder, answers, entry }
+import ./helpers { Recorder, answers, entry, patrolled, steady }
 import ./network { Conditions }
 import ./register
 import ./rounds
@@ -10,7 +10,7 @@ fn record(setup: Setup, steps: [Step]) -> Recorder {
   recorder
 }
 
-fn events_of(setup: Setup, steps: [Step]) -> List<Event> { record(setup, steps).events }
+fn events_of(setup: Setup, steps: [Step]) -> List<Event> { record(setup, steps).events() }
 
 fn cluster(controllers: rounds.ClusterSize, seed: u64, loss: network.LossPercent = 20) -> Setup {
   Setup { controllers, conditions: Conditions { max_delay: 4, loss }, seed }
@@ -65,14 +65,11 @@ test "traffic makes each tariff one more than the last, and wraps around" {
     == [4_294_967_293, 4_294_967_294, 4_294_967_295, 0, 1]
 }
 
-// With no loss and a delay of one tick, every operation takes four ticks.
-const steady = Setup { controllers: 3, conditions: Conditions { max_delay: 1, loss: 0 }, seed: 1 }
-
 test "in traffic, every reader begins some reads in the middle of a write" {
   run = record(steady, [:traffic(30)])
-  var write_ends = List<Int>(), readers = Set<Size>()
-  for at, event in run.events {
-    if event is :wrote(_) { write_ends.push(run.ticks[at]) }
+  write_ends = run.ticks_where(event => event is :wrote(_))
+  var readers = Set<Size>()
+  for event in run.events() {
     if event is :answered(reading) and write_ends.any(end => end - 4 < reading.began_at < end) {
       readers.add(reading.reader)
     }
@@ -82,15 +79,16 @@ test "in traffic, every reader begins some reads in the middle of a write" {
 }
 
 test "a wait lets just that many ticks pass" {
-  expect record(steady, [:unplug(1), :wait(7), :plug(1)]).ticks[..2] == [0, 7]
+  run = record(steady, [:unplug(1), :wait(7), :plug(1)])
+  expect run.ticks_of(:unplugged(1)) == [0] and run.ticks_of(:plugged(1)) == [7]
 }
 
 test "in an idle spell, just that many ticks pass, every reader reads and nothing is written" {
   run = record(steady, [:plug(1), :idle(100), :plug(2)])
-  expect run.ticks[run.events.find(:plugged(2)) else panic("the script ends")] == 100
-  expect not run.events.any(event => event is :wrote(_))
+  expect run.ticks_of(:plugged(2)) == [100]
+  expect not run.events().any(event => event is :wrote(_))
   for id in [1, 2] {
-    expect run.events.any(event => event is :answered(reading) and reading.reader == id)
+    expect run.events().any(event => event is :answered(reading) and reading.reader == id)
   }
 }
 
@@ -266,13 +264,6 @@ test "another controller that comes back with an older label takes 16 writes off
   expect events.has(:doubted(:leftover(:controller(3)))) == (writes > 496)
 }
 
-const patrolled = Setup { ..steady, patrol: 10 }
-
-// The ticks at which this event happened.
-fn Recorder.ticks_of(self, event: Event) -> List<Int> {
-  List.filled_by(@ticks.size, at => at).filter(at => @events[at] == event).map(at => @ticks[at])
-}
-
 test "a lost tariff is reported once for each scramble, at the first patrol missed while idle" (
   seed: u64,
 ) {
@@ -333,10 +324,9 @@ test "no step waits for a repair" {
 test "a write drops an open repair at any point, and takes no longer for it" {
   ticks = each(0..4)
   run = record(patrolled, into_repair + [:wait(ticks), :start_write(30), :wait(50), :start_read(1)])
-  expect repairs(run.events).is_empty()
-  written = run.events.find_last_where(event => event is :wrote(_)) else panic("it wrote")
-  expect run.ticks[written] == 16 + ticks
-  expect answers(run.events) == [:right(30)] and run.events.last() == :ended(none)
+  expect repairs(run.events()).is_empty()
+  expect run.ticks_where(event => event is :wrote(_)) == [4, 16 + ticks]
+  expect answers(run.events()) == [:right(30)] and run.events().last() == :ended(none)
 }
 
 test "traffic goes on while the writer would be repairing" (seed: u64) {

@@ -1,13 +1,8 @@
 import ./controller { Message, Role }
 import ./events { Event }
-import ./helpers { Recorder, answers, entry }
+import ./helpers { Recorder, answers, entry, steady }
 
 with Journal = Recorder {}
-
-// Three controllers. With no loss and a delay of one tick, every operation takes four ticks.
-fn steady() -> Simulation {
-  Simulation(Setup { controllers: 3, conditions: Conditions { max_delay: 1, loss: 0 }, seed: 1 })
-}
 
 fn Simulation.wait(edit self, ticks: Size) {
   for _ in 0..ticks { @tick() }
@@ -17,7 +12,7 @@ fn Simulation.doubt(self) -> trust.Doubt? { @trust.doubt(@now, @snapshot()) }
 
 // One tick before the end of the first write after a fault. Every controller holds its entry.
 fn nearly_recovered() -> Simulation {
-  var simulation = steady()
+  var simulation = Simulation(steady)
   simulation.corrupt(:max_counter(0), 1)
   simulation.start_write(25)
   simulation.wait(3)
@@ -28,7 +23,7 @@ const leftover = entry(1, [0], 15, 0)
 
 // A write whose three stores are in the queue.
 fn storing() -> Simulation {
-  var simulation = steady()
+  var simulation = Simulation(steady)
   simulation.start_write(1_000_000)
   simulation.wait(2)
   simulation
@@ -63,8 +58,8 @@ fn Auditor.start(edit self, edit simulation: Simulation, id: Size) {
 }
 
 fn Auditor.catch_up(edit self, simulation: Simulation) {
-  for event in Journal.events[@events_heard..] { @hear(simulation, event) }
-  @events_heard = Journal.events.size
+  for record in Journal.records[@events_heard..] { @hear(simulation, record.event) }
+  @events_heard = Journal.records.size
 }
 
 fn Auditor.hear(edit self, simulation: Simulation, event: Event) {
@@ -240,7 +235,7 @@ test "whatever labels are in use, a swap ends trust only by leaving too few copi
     }
 
     simulation.replace_reader(rng.between(1, controllers - 1))
-    expect Journal.events.last() is some(:replaced(_) | :doubted(:too_few_copies))
+    expect Journal.events().last() is some(:replaced(_) | :doubted(:too_few_copies))
     auditor.catch_up(simulation)
     if rng.below(2) == 0 { auditor.corrupt(edit simulation, edit rng) }
     auditor.run(edit simulation, edit rng, rng.below(50))
@@ -277,5 +272,5 @@ test "with loss and delay, a controller can be away for 512 writes from its olde
     while auditor.newest_known < oldest + 528 { auditor.run(edit simulation, edit rng, 1) }
   }
 
-  expect Journal.events.has(:doubted(:leftover(:controller(2)))) == not comes_back
+  expect Journal.events().has(:doubted(:leftover(:controller(2)))) == not comes_back
 }

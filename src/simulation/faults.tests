@@ -1,4 +1,4 @@
-import ../helpers { Recorder }
+import ../helpers { Recorder, steady }
 
 with Journal = Recorder {}
 
@@ -9,7 +9,7 @@ test "garble replaces as many messages as it says, and nothing else" (seed: u64)
   simulation.corrupt(:garble(limit), seed)
 
   queue = simulation.network.queue
-  expect Journal.events.last() == :corrupted(:garble(min(limit, 3)))
+  expect Journal.events().last() == :corrupted(:garble(min(limit, 3)))
   expect queue.count(envelope => not before.network.queue.has(envelope)) == min(limit, 3)
   expect queue.map(envelope => (envelope.sender, envelope.recipient, envelope.due)).sorted()
     == [(0, 0, 3), (0, 1, 3), (0, 2, 3)]
@@ -18,14 +18,14 @@ test "garble replaces as many messages as it says, and nothing else" (seed: u64)
 }
 
 test "garble changes every message that it counts, at any point in an operation" (seed: u64) {
-  var simulation = steady()
+  var simulation = Simulation(steady)
   simulation.start_write(25)
   simulation.start_read(1)
   simulation.wait(each(0..4))
   before = copy simulation.network.queue
   simulation.corrupt(:garble(100), seed)
 
-  expect Journal.events.last() == :corrupted(:garble(6))
+  expect Journal.events().last() == :corrupted(:garble(6))
   expect simulation.network.queue.all(envelope => not before.has(envelope))
 }
 
@@ -44,7 +44,7 @@ test "garble may hit any of the queued messages" {
 }
 
 test "garbage is made to rival the version that's in use" {
-  var simulation = steady()
+  var simulation = Simulation(steady)
   for tariff in 0..40 {
     simulation.start_write(u32(tariff))
     simulation.wait(4)

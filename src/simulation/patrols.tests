@@ -1,9 +1,6 @@
-import ../helpers { Recorder, entry }
+import ../helpers { Recorder, entry, patrolled }
 
 with Journal = Recorder {}
-
-// The same three controllers, with a patrol every ten ticks.
-fn patrolled() -> Simulation { Simulation { ..steady(), patrol_period: 10 } }
 
 fn Simulation.stores(self) -> List<(Int, Entry)> {
   @network.queue.filter_map(envelope => {
@@ -12,7 +9,7 @@ fn Simulation.stores(self) -> List<(Int, Entry)> {
 }
 
 test "a patrol goes to everyone once, at each multiple of the period, and leaves no trace" {
-  var simulation = patrolled()
+  var simulation = Simulation(patrolled)
   before = copy simulation.nodes
   for now in 1..=35 {
     simulation.tick()
@@ -22,12 +19,12 @@ test "a patrol goes to everyone once, at each multiple of the period, and leaves
   }
 
   expect simulation.nodes.map(node => node.controller.held) == before.map(n => n.controller.held)
-  expect Journal.events.is_empty()
+  expect Journal.events().is_empty()
 }
 
 test "a busy writer sends no patrol, and one whose write ends on that tick sends the new entry" {
   (began_at, sent) = each((9, 0), (6, 3))
-  var simulation = patrolled()
+  var simulation = Simulation(patrolled)
   simulation.wait(began_at)
   simulation.start_write(25)
   simulation.wait(10 - began_at)
@@ -35,7 +32,7 @@ test "a busy writer sends no patrol, and one whose write ends on that tick sends
 }
 
 test "a patrol brings a controller that fell behind up to date" {
-  var simulation = patrolled()
+  var simulation = Simulation(patrolled)
   simulation.unplug(2)
   simulation.start_write(25)
   simulation.wait(4)
@@ -47,7 +44,7 @@ test "a patrol brings a controller that fell behind up to date" {
 }
 
 test "replies to a patrol don't count in the write that follows it" {
-  var simulation = patrolled()
+  var simulation = Simulation(patrolled)
   simulation.wait(11)
   simulation.start_write(25)
   simulation.tick()
@@ -56,7 +53,7 @@ test "replies to a patrol don't count in the write that follows it" {
 }
 
 test "a patrol stands in for a write only if it's sent after the fault" {
-  var simulation = patrolled()
+  var simulation = Simulation(patrolled)
   simulation.wait(11)
   simulation.note_fault()
   simulation.wait(8)
@@ -66,7 +63,7 @@ test "a patrol stands in for a write only if it's sent after the fault" {
 }
 
 test "after a patrol, trust still waits for late replies" {
-  var simulation = patrolled()
+  var simulation = Simulation(patrolled)
   simulation.wait(9)
   simulation.note_fault()
   simulation.tick()
@@ -74,7 +71,7 @@ test "after a patrol, trust still waits for late replies" {
 }
 
 test "a scrambled writer sends nothing of its own until it's asked for a write" (seed: u64) {
-  var simulation = patrolled()
+  var simulation = Simulation(patrolled)
   simulation.corrupt(:scramble(0), seed)
   simulation.wait(9)
   while simulation.is_busy(writer_id) { simulation.tick() }
@@ -84,7 +81,7 @@ test "a scrambled writer sends nothing of its own until it's asked for a write" 
     expect simulation.network.queue.is_empty()
   }
 
-  expect Journal.events.count(event => event == :lost_tariff) == 1
+  expect Journal.events().count(event => event == :lost_tariff) == 1
   expect simulation.trust.since is none
 
   simulation.start_write(25)

@@ -46,7 +46,7 @@ test "a leftover among an idle controller's old replies does no harm" {
   simulation.tick()
   simulation.start_read(2)
   simulation.wait(4)
-  expect Journal.events.last()
+  expect Journal.events().last()
     == :answered(Reading { reader: 2, began_at: 4, answer: :right(25), was_trusted: true })
 }
 
