@@ -1,15 +1,27 @@
-// These tests run the real main on a simulated machine.
+// These tests run the real main on a simulated machine, as do some in runs/, with these helpers.
 import random
 import server/scenarios { CommandResult, run_command, write_file }
 import ./events { Answer, Reading }
 import ./helpers { steady }
 
-fn with_tool(scene: fn()) {
+// The options that give `steady` its network.
+pub const steady_network = "--loss {steady.conditions.loss} --delay {steady.conditions.max_delay}"
+
+pub fn with_tool(scene: fn()) {
   scenarios.run(main, autostart: false, files: [("script", "write 25\nread 2\n")], scene)
 }
 
-// The options that give `steady` its network.
-const steady_network = "--loss {steady.conditions.loss} --delay {steady.conditions.max_delay}"
+pub fn expect_played(options: Str, script: Str, stdout: Str) {
+  with_tool(() => {
+    expect run_command("play - {steady_network} {options}", input: script)
+      == CommandResult { stdout }
+  })
+}
+
+// A script's lines that write each of these tariffs in turn.
+pub fn writes(from: Int, to: Int) -> Text {
+  List.filled_by(to - from + 1, at => "write {from + at}\n").join("")
+}
 
 test "a script from a file or from standard input prints a timeline" with scenarios {
   expected = CommandResult {
@@ -193,18 +205,6 @@ test "the timeline says when the writer has lost its tariff" with scenarios {
     expect not run_command("-n 3 {steady_network} play -", input: "scramble 0\nwait 200").stdout
       .contains("lost")
   })
-}
-
-fn expect_played(options: Str, script: Str, stdout: Str) {
-  with_tool(() => {
-    expect run_command("play - {steady_network} {options}", input: script)
-      == CommandResult { stdout }
-  })
-}
-
-// A script's lines that write each of these tariffs in turn.
-fn writes(from: Int, to: Int) -> Text {
-  List.filled_by(to - from + 1, at => "write {from + at}\n").join("")
 }
 
 test "a patrol finds a rival, and a repair beats it" with scenarios {

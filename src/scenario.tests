@@ -1,19 +1,10 @@
 import ./events { Answer, Event, Journal }
 import ./helpers { Recorder, answers, entry, patrolled, steady }
-import ./network { Conditions }
 import ./register
-import ./rounds
-
-fn record(setup: Setup, steps: [Step]) -> Recorder {
-  var recorder = Recorder {}
-  with Journal = edit recorder { play(setup, steps) }
-  recorder
-}
-
-fn events_of(setup: Setup, steps: [Step]) -> List<Event> { record(setup, steps).events() }
-
-fn cluster(controllers: rounds.ClusterSize, seed: u64, loss: network.LossPercent = 20) -> Setup {
-  Setup { controllers, conditions: Conditions { max_delay: 4, loss }, seed }
+import ./rounds { ClusterSize }
+import ./runs/steps {
+  cluster, events_of, expect_trusted_reads_right, plug_everyone, random_steps, record, with_swaps,
+  without_faults,
 }
 
 test "every reader sees a write that has finished" (seed: u64) {
@@ -24,7 +15,7 @@ test "every reader sees a write that has finished" (seed: u64) {
 }
 
 test "with no corruption, every read is right while counters fill up" (
-  controllers: rounds.ClusterSize,
+  controllers: ClusterSize,
   seed: u64,
 ) {
   events = events_of(cluster(controllers, seed), [:traffic(33)])
@@ -142,39 +133,11 @@ test "no more messages are garbled than were asked for, or than are queued" {
   expect garbled[..2] == [:corrupted(:garble(2)), :corrupted(:garble(5))]
 }
 
-// A step of any kind, on small numbers, so that controllers and tariffs often coincide.
-fn random_step(edit rng: random.Rng, controllers: rounds.ClusterSize) -> Step {
-  id = rng.below(controllers)
-  match rng.below(16) {
-    0 | 1 => :start_write(u32(rng.below(3)))
-    2 | 3 | 4 => :start_read(rng.between(1, controllers - 1))
-    5 | 6 => :traffic(rng.below(5))
-    7 | 8 => :wait(rng.below(8))
-    9 => :unplug(id)
-    10 | 11 | 12 => :plug(id)
-    13 => :corrupt(:max_counter(id))
-    14 => :corrupt(:scramble(id))
-    else => :corrupt(:garble(rng.below(20)))
-  }
-}
-
-fn random_steps(seed: u64, controllers: rounds.ClusterSize) -> List<Step> {
-  var rng = random.new(seed)
-  List.filled_by(40, _ => random_step(edit rng, controllers))
-}
-
-fn expect_trusted_reads_right(events: [Event]) {
-  for event in events {
-    if event is :answered(reading) and reading.was_trusted { expect reading.answer is :right(_) }
-  }
-}
-
 test "trusted reads are right, and traffic restores trust, whatever came before" (
-  controllers: rounds.ClusterSize,
+  controllers: ClusterSize,
   seed: u64,
 ) {
-  var steps = random_steps(seed, controllers)
-  for id in 0..controllers { steps.push(:plug(id)) }
+  var steps = random_steps(seed, controllers) + plug_everyone(controllers)
   steps += [:traffic(20), :start_read(1)]
 
   events = events_of(cluster(controllers, seed), steps)
@@ -185,7 +148,7 @@ test "trusted reads are right, and traffic restores trust, whatever came before"
 
 // The first write shows the writer every rival, and the second beats them all.
 test "with no loss, two writes on a quiet network recover from total corruption" (
-  controllers: rounds.ClusterSize,
+  controllers: ClusterSize,
   seed: u64,
 ) {
   var steps: List<Step> = [:traffic(2)]
@@ -202,7 +165,7 @@ test "with no loss, two writes on a quiet network recover from total corruption"
 
 test "with no corruption, unplugging controllers never spoils a read" (seed: u64) {
   controllers = each(3, 4, 5)
-  steps = random_steps(seed, controllers).filter(step => step is not :corrupt(_))
+  steps = without_faults(random_steps(seed, controllers))
   for event in events_of(cluster(controllers, seed, loss: 40), steps) {
     if event is :answered(reading) { expect reading.answer is :right(_) and reading.was_trusted }
   }
@@ -363,12 +326,11 @@ test "a run that ends in doubt asks for a new write only if nothing less would d
 }
 
 test "with patrols, a quiet spell restores trust and the tariff, unless the writer has lost it" (
-  controllers: rounds.ClusterSize,
+  controllers: ClusterSize,
   seed: u64,
 ) {
   setup = Setup { ..cluster(controllers, seed), patrol: 3 + Int(seed % 20) }
-  var steps = random_steps(seed, controllers)
-  for id in 0..controllers { steps.push(:plug(id)) }
+  var steps = random_steps(seed, controllers) + plug_everyone(controllers)
   steps += [:idle(600), :finish(1), :start_read(1)]
 
   events = events_of(setup, steps)
@@ -384,7 +346,7 @@ test "with patrols, a quiet spell restores trust and the tariff, unless the writ
 }
 
 test "patrols heal total corruption of the readers and the messages" (
-  controllers: rounds.ClusterSize,
+  controllers: ClusterSize,
   seed: u64,
 ) {
   var steps: List<Step> = [:traffic(2), :start_write(25), :wait(Int(seed % 16))]
@@ -456,18 +418,13 @@ test "trust ends with a write that counted the old controller, and is on too few
 }
 
 test "trusted reads are right whatever is swapped or unplugged, and traffic restores trust" (
-  controllers: rounds.ClusterSize,
+  controllers: ClusterSize,
   seed: u64,
 ) {
-  has_faults = each(false, true)
-  var rng = random.stream(seed, 2), steps = List<Step>()
-  for step in random_steps(seed, controllers) {
-    if has_faults or step is not :corrupt(_) { steps.push(step) }
-    while rng.below(3) == 0 { steps.push(:replace(rng.between(1, controllers - 1))) }
-  }
-
-  for id in 0..controllers { steps.push(:plug(id)) }
-  steps.push(:traffic(20))
+  var rng = random.stream(seed, 2)
+  var steps = with_swaps(random_steps(seed, controllers), controllers, edit rng)
+  if each(true, false) { steps = without_faults(steps) }
+  steps += plug_everyone(controllers) + [:traffic(20)]
 
   events = events_of(Setup { ..cluster(controllers, seed), patrol: 10 * rng.below(2) }, steps)
   expect_trusted_reads_right(events)
@@ -492,18 +449,14 @@ test "with an even number of controllers, one swap between writes causes no doub
 }
 
 test "with no fault, reads alone bring back the last write and trust, whatever was swapped" (
-  controllers: rounds.ClusterSize,
+  controllers: ClusterSize,
   seed: u64,
 ) {
   // One in `odds` of the readers is spared after the last write. With 0, none is.
   odds = each(0, 3)
-  var rng = random.stream(seed, 2), steps = List<Step>()
-  for step in random_steps(seed, controllers) {
-    if step is not :corrupt(_) { steps.push(step) }
-    while rng.below(3) == 0 { steps.push(:replace(rng.between(1, controllers - 1))) }
-  }
-
-  for id in 0..controllers { steps.push(:plug(id)) }
+  var rng = random.stream(seed, 2)
+  var steps = without_faults(with_swaps(random_steps(seed, controllers), controllers, edit rng))
+  steps += plug_everyone(controllers)
   steps += [:start_write(25), :finish(0), :wait(rng.below(10))]
   for id in 1..controllers {
     if odds == 0 or rng.below(odds) > 0 { steps.push(:replace(id)) }
