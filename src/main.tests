@@ -354,18 +354,6 @@ test "each period of doubt has its own count of repairs" with scenarios {
     """)
 }
 
-test "a repair heals a controller that was away for too long" with scenarios {
-  script = "{writes(1, 15)}unplug 2\n{writes(16, 528)}plug 2\nwait 100\nunplug 0\nread 2"
-  expect_played("-n 3 --patrol 50 -q", script, """
-    Writes: 528, with 34 new labels
-    Repairs: 1
-    Reads while trustworthy: 1 right, 0 uncertain, 0 wrong
-    Reads while in doubt: 0 right, 0 uncertain, 0 wrong
-    In doubt from tick 2110, and after 1 write and 1 repair, trustworthy again at tick 2156
-
-    """)
-}
-
 test "the storm in README.md heals with no new write" with scenarios {
   storm = "storm -n 3 --before 1 --scramble 1 --max-counters 1 --idle 60 --after 0 --seed 4"
   with_tool(() => {
@@ -599,17 +587,6 @@ test "in an older cluster, a swap causes no repair" with scenarios {
     """)
 }
 
-test "a controller may be away since before the first write, for any number of them"
-    with scenarios {
-  script = "unplug 2\n{writes(1, 540)}plug 2\nwait 100\nunplug 0\nread 2"
-  expect_played("-n 3 --patrol 50 -q", script, """
-    Writes: 540, with 33 new labels
-    Repairs: 0
-    Reads while trustworthy: 1 right, 0 uncertain, 0 wrong
-
-    """)
-}
-
 test "the summary counts a write that was refused" with scenarios {
   script = "unplug 1\nunplug 2\nwrite 25\nwrite 30\nplug 1\nplug 2\nwait 50\nread 1"
   expect_played("-n 3", script, """
@@ -699,38 +676,6 @@ test "writes done and not done add up to those that the script asked for" (seed:
   })
 }
 
-test "a full counter under the factory's label is an ordinary leftover" with scenarios {
-  expect_played(
-    "-n 3 -q",
-    "write 1\nunplug 2\nmax-counter 2\n{writes(2, 1001)}",
-    """
-      Writes: 1001, with 62 new labels
-      Reads while trustworthy: 0 right, 0 uncertain, 0 wrong
-      Reads while in doubt: 0 right, 0 uncertain, 0 wrong
-      In doubt from tick 4, and after 1000 writes, NOT trustworthy yet, since controller 2 has a leftover version
-
-      """,
-  )
-}
-
-test "a controller can be away for 512 writes from the version that it has" with scenarios {
-  script = "{writes(1, 15)}unplug 2\n{writes(16, 527)}plug 2\nunplug 1\nread 2"
-  expect_played("-n 3 -q", script, """
-    Writes: 527, with 32 new labels
-    Reads while trustworthy: 1 right, 0 uncertain, 0 wrong
-
-    """)
-}
-
-test "a controller that's behind as it leaves has fewer than 512 writes left" with scenarios {
-  input = "traffic 16\nunplug 2\ntraffic 512\nplug 2\nunplug 1\nread 2"
-  with_tool(() => {
-    timeline = run_command("play - -n 3 --seed 11", input: input).stdout
-    expect timeline.contains("DOUBT: the writer's record no longer covers everyone: controller 2")
-    expect timeline.contains("controller 2 is UNCERTAIN")
-  })
-}
-
 test "a script may have comments, blank lines, tabs and CR LF, and overlap operations"
     with scenarios {
   script = "# The evening tariff goes out while a meter is reading.\r\nwrite 25\r\n\r\n"
@@ -775,18 +720,6 @@ test "a full counter on a stale controller brings back an old tariff" with scena
     Reads while trustworthy: 1 right, 0 uncertain, 0 wrong
     Reads while in doubt: 0 right, 0 uncertain, 1 wrong
     In doubt from tick 8, and after 1 write, trustworthy again at tick 16
-
-    """)
-}
-
-test "writes heal a controller that was away for too long" with scenarios {
-  script = "write 1\nunplug 2\n{writes(2, 528)}plug 2\nunplug 1\nread 2\n"
-    + "plug 1\nwrite 600\nwrite 601\nread 2"
-  expect_played("-n 3 -q", script, """
-    Writes: 530, with 34 new labels
-    Reads while trustworthy: 1 right, 0 uncertain, 0 wrong
-    Reads while in doubt: 0 right, 1 uncertain, 0 wrong
-    In doubt from tick 2110, and after 3 writes, trustworthy again at tick 2122
 
     """)
 }

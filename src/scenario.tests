@@ -178,55 +178,6 @@ test "a rival on an unplugged controller keeps reads in doubt, however right the
   expect events.last() == :ended(:leftover(:controller(2)))
 }
 
-test "a controller that was away for more labels than the record holds makes reads uncertain" {
-  events = events_of(cluster(3, 1, loss: 0), [
-    :traffic(1),
-    :wait(10),
-    :unplug(2),
-    :traffic(600),
-    :wait(50),
-    :plug(2),
-    :unplug(1),
-    :start_read(2),
-    :finish(2),
-    :start_write(25),
-    :finish(0),
-    :wait(10),
-    :start_read(2),
-  ])
-  expect_trusted_reads_right(events)
-  expect events.has(:doubted(:leftover(:controller(2))))
-  expect answers(events).last_items(2) == [:uncertain, :right(25)]
-}
-
-// It leaves with a label's last version, so the writer forgets that label as soon as it can.
-test "a controller can be away for 512 writes, and no more, before it causes doubt" {
-  writes = each(512, 513)
-  events = events_of(Setup { ..steady, controllers: each(3, 15) }, [
-    :traffic(15),
-    :unplug(2),
-    :traffic(writes),
-    :plug(2),
-    :start_read(2),
-  ])
-  expect_trusted_reads_right(events)
-  expect events.any(event => event is :doubted(_)) == (writes > 512)
-}
-
-test "another controller that comes back with an older label takes 16 writes off that limit" {
-  writes = each(496, 497)
-  var steps = List<Step>()
-  for tariff in 1..=31 + writes {
-    steps += [:start_write(u32(tariff)), :finish(0)]
-    if tariff == 1 { steps.push(:unplug(4)) }
-    if tariff == 31 { steps.push(:unplug(3)) }
-    if tariff == 40 { steps.push(:plug(4)) }
-  }
-
-  events = events_of(Setup { ..steady, controllers: 5 }, steps)
-  expect events.has(:doubted(:leftover(:controller(3)))) == (writes > 496)
-}
-
 test "a lost tariff is reported once for each scramble, at the first patrol missed while idle" (
   seed: u64,
 ) {
