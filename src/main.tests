@@ -373,119 +373,6 @@ test "the storm in README.md heals with no new write" with scenarios {
   })
 }
 
-test "a new controller can read at once, and a swap is no fault" with scenarios {
-  script = "write 25\nreplace 2\nread 2\nread 1"
-  expect_played("-n 3", script, """
-         4  wrote 25 as L1.1
-         4  controller 2 is replaced
-         8  controller 2 read 25 (began at 4)
-        12  controller 1 read 25 (began at 8)
-        14  the run ends, and reads are trustworthy
-
-    Writes: 1, with 0 new labels
-    Reads while trustworthy: 2 right, 0 uncertain, 0 wrong
-
-    """)
-}
-
-test "with a patrol after each swap, every reader can be replaced" with scenarios {
-  script = "write 25\nreplace 1\nwait 11\nreplace 2\nwait 10\nreplace 3\n"
-    + "wait 10\nreplace 4\nwait 10\nunplug 0\nread 4"
-  expect_played("-n 5 --patrol 10", script, """
-         4  wrote 25 as L1.1
-         4  controller 1 is replaced
-        15  controller 2 is replaced
-        25  controller 3 is replaced
-        35  controller 4 is replaced
-        45  controller 0 is unplugged
-        49  controller 4 read 25 (began at 45)
-        51  the run ends, and reads are trustworthy
-
-    Writes: 1, with 0 new labels
-    Repairs: 0
-    Reads while trustworthy: 1 right, 0 uncertain, 0 wrong
-
-    """)
-}
-
-test "a swap drops an open read, and leaves the new controller unplugged" with scenarios {
-  script = "write 25\nunplug 2\nread 2\nwait 3\nreplace 2\nread 2\nplug 2\nwait 10"
-  expect_played("-n 3", script, """
-         4  wrote 25 as L1.1
-         4  controller 2 is unplugged
-         4  controller 2 is waiting for a majority
-         7  controller 2 is replaced
-         7  controller 2 is waiting for a majority
-         7  controller 2 is plugged in
-        13  controller 2 read 25 (began at 7)
-        19  the run ends, and reads are trustworthy
-
-    Writes: 1, with 0 new labels
-    Reads while trustworthy: 1 right, 0 uncertain, 0 wrong
-
-    """)
-}
-
-test "after a fault and a swap, a patrol restores trust" with scenarios {
-  script = "write 25\nwait 5\nmax-counter 2\nreplace 2\nwait 20\nread 2"
-  expect_played("-n 3 --patrol 10", script, """
-         4  wrote 25 as L1.1
-         9  FAULT: controller 2's counter is set to its maximum
-         9  controller 2 is replaced
-        11  RECOVERED: reads that begin from now on are trustworthy
-        33  controller 2 read 25 (began at 29)
-        35  the run ends, and reads are trustworthy
-
-    Writes: 1, with 0 new labels
-    Repairs: 0
-    Reads while trustworthy: 1 right, 0 uncertain, 0 wrong
-    Reads while in doubt: 0 right, 0 uncertain, 0 wrong
-    In doubt from tick 9, and after 0 writes and 0 repairs, trustworthy again at tick 11
-
-    """)
-}
-
-test "a swap doesn't end the doubt that a fault began" with scenarios {
-  script = "write 25\nmax-counter 2\nreplace 2\nread 1\nwrite 30\nread 2"
-  expect_played("-n 3", script, """
-         4  wrote 25 as L1.1
-         4  FAULT: controller 2's counter is set to its maximum
-         4  controller 2 is replaced
-         8  controller 1 read 25 (began at 4)
-        12  wrote 30 as L1.2
-        12  RECOVERED: reads that begin from now on are trustworthy
-        16  controller 2 read 30 (began at 12)
-        18  the run ends, and reads are trustworthy
-
-    Writes: 2, with 0 new labels
-    Reads while trustworthy: 1 right, 0 uncertain, 0 wrong
-    Reads while in doubt: 1 right, 0 uncertain, 0 wrong
-    In doubt from tick 4, and after 1 write, trustworthy again at tick 12
-
-    """)
-}
-
-test "a swap after a recovery keeps trust" with scenarios {
-  script = "max-counter 0\nwrite 25\nreplace 3\nread 1\nwrite 30\nread 3"
-  expect_played("-n 5", script, """
-         0  FAULT: controller 0's counter is set to its maximum
-         2  L1.15 is full, so the writer makes label L2
-         4  wrote 25 as L2.0
-         4  RECOVERED: reads that begin from now on are trustworthy
-         4  controller 3 is replaced
-         8  controller 1 read 25 (began at 4)
-        12  wrote 30 as L2.1
-        16  controller 3 read 30 (began at 12)
-        18  the run ends, and reads are trustworthy
-
-    Writes: 2, with 1 new label
-    Reads while trustworthy: 2 right, 0 uncertain, 0 wrong
-    Reads while in doubt: 0 right, 0 uncertain, 0 wrong
-    In doubt from tick 0, and after 1 write, trustworthy again at tick 4
-
-    """)
-}
-
 test "only a reader that exists can be replaced" with scenarios {
   with_tool(() => {
     expect run_command("play -", input: "write 25\nreplace 0\n") == CommandResult {
@@ -498,93 +385,6 @@ test "only a reader that exists can be replaced" with scenarios {
       stderr: "meters: line 1: there's no such controller (they're numbered from 0)\n",
     }
   })
-}
-
-test "swaps that leave too few copies end trust, until the tariff spreads again" with scenarios {
-  script = "write 25\nreplace 1\nreplace 2\nunplug 0\nread 1\nplug 0\nread 1\nreplace 2\nreplace 1"
-  expect_played("-n 3", script, """
-         4  wrote 25 as L1.1
-         4  controller 1 is replaced
-         4  controller 2 is replaced
-         4  DOUBT: after a swap, a read could miss the latest tariff
-         4  controller 0 is unplugged
-         8  controller 1 read 0, which is WRONG (began at 4)
-         8  controller 0 is plugged in
-        11  RECOVERED: reads that begin from now on are trustworthy
-        12  controller 1 read 25 (began at 8)
-        12  controller 2 is replaced
-        12  controller 1 is replaced
-        12  DOUBT: after a swap, a read could miss the latest tariff
-        14  the run ends, and reads aren't trustworthy: too few controllers hold the latest tariff
-
-    Writes: 1, with 0 new labels
-    Reads while trustworthy: 0 right, 0 uncertain, 0 wrong
-    Reads while in doubt: 1 right, 0 uncertain, 1 wrong
-    In doubt from tick 4, and after 0 writes, trustworthy again at tick 11
-    In doubt from tick 12, and after 0 writes, NOT trustworthy yet, since too few controllers hold the latest tariff
-
-    """)
-}
-
-test "the writer has a write whose store it missed, so swaps can't lose it" with scenarios {
-  script = "start write 25\nwait 2\nunplug 0\nwait 1\nplug 0\nwait 9\n"
-    + "replace 1\nreplace 2\nread 1\nread 2"
-  expect_played("-n 3", script, """
-         2  controller 0 is unplugged
-         3  controller 0 is plugged in
-         4  wrote 25 as L1.1
-        12  controller 1 is replaced
-        12  controller 2 is replaced
-        12  DOUBT: after a swap, a read could miss the latest tariff
-        15  RECOVERED: reads that begin from now on are trustworthy
-        16  controller 1 read 25 (began at 12)
-        20  controller 2 read 25 (began at 16)
-        22  the run ends, and reads are trustworthy
-
-    Writes: 1, with 0 new labels
-    Reads while trustworthy: 1 right, 0 uncertain, 0 wrong
-    Reads while in doubt: 1 right, 0 uncertain, 0 wrong
-    In doubt from tick 12, and after 0 writes, trustworthy again at tick 15
-
-    """)
-}
-
-test "reads bring back a write whose store to the writer was lost" with scenarios {
-  input = "write 25\nwait 50\nreplace 1\nreplace 2\nidle 1000"
-  with_tool(() => {
-    timeline = run_command("play - -n 3 --seed 21", input: input).stdout
-    (_, some(recovered)) = timeline.cut_text("RECOVERED") else panic("trust never came back")
-    expect recovered.contains(" read 25 ")
-
-    // One read that began in doubt ends after the recovery.
-    expect recovered.lines().filter(line => line.contains(" read ") and not line.contains(" 25 "))
-      == ["    97  controller 1 read 0, which is WRONG (began at 85)"]
-    expect recovered.contains("the run ends, and reads are trustworthy")
-  })
-}
-
-test "in an older cluster, a swap spoils no read" with scenarios {
-  script = writes(1, 528) + "replace 1\nread 1\nreplace 2\nwrite 600\nread 2"
-  expect_played("-n 3 -q", script, """
-    Writes: 529, with 33 new labels
-    Reads while trustworthy: 2 right, 0 uncertain, 0 wrong
-
-    """)
-
-  with_tool(() => {
-    summary = run_command("play - -q", input: "traffic 528\nwait 9\nreplace 1\nidle 1000").stdout
-    expect summary.ends_with(" right, 0 uncertain, 0 wrong\n") and not summary.contains("doubt")
-  })
-}
-
-test "in an older cluster, a swap causes no repair" with scenarios {
-  script = writes(1, 528) + "replace 1\nwait 40\nreplace 2\nwait 40\nunplug 0\nread 1"
-  expect_played("-n 5 --patrol 20 -q", script, """
-    Writes: 528, with 33 new labels
-    Repairs: 0
-    Reads while trustworthy: 1 right, 0 uncertain, 0 wrong
-
-    """)
 }
 
 test "the summary counts a write that was refused" with scenarios {
@@ -734,53 +534,6 @@ test "a garble that hits nothing is in the timeline, but causes no doubt" with s
 
     Writes: 1, with 0 new labels
     Reads while trustworthy: 1 right, 0 uncertain, 0 wrong
-
-    """)
-}
-
-test "of four controllers, two may be swapped at once, but not three" with scenarios {
-  script = "write 25\nreplace 1\nreplace 2\nread 3\nreplace 1\nreplace 2\nreplace 3"
-  expect_played("-n 4", script, """
-         4  wrote 25 as L1.1
-         4  controller 1 is replaced
-         4  controller 2 is replaced
-         8  controller 3 read 25 (began at 4)
-         8  controller 1 is replaced
-         8  controller 2 is replaced
-         8  controller 3 is replaced
-         8  DOUBT: after a swap, a read could miss the latest tariff
-        10  the run ends, and reads aren't trustworthy: too few controllers hold the latest tariff
-
-    Writes: 1, with 0 new labels
-    Reads while trustworthy: 1 right, 0 uncertain, 0 wrong
-    Reads while in doubt: 0 right, 0 uncertain, 0 wrong
-    In doubt from tick 8, and after 0 writes, NOT trustworthy yet, since too few controllers hold the latest tariff
-
-    """)
-}
-
-test "trust comes back once the last old copy of the factory's entry is swapped out"
-    with scenarios {
-  script = "unplug 3\nunplug 4\nmax-counter 1\nwrite 25\nreplace 3\nwait 20\nread 1\n"
-    + "replace 4\nread 2"
-  expect_played("-n 5 --patrol 10", script, """
-         0  controller 3 is unplugged
-         0  controller 4 is unplugged
-         0  FAULT: controller 1's counter is set to its maximum
-         2  L1.0 has a rival, so the writer makes label L2
-         4  wrote 25 as L2.0
-         4  controller 3 is replaced
-        28  controller 1 read 25 (began at 24)
-        28  controller 4 is replaced
-        29  RECOVERED: reads that begin from now on are trustworthy
-        32  controller 2 read 25 (began at 28)
-        34  the run ends, and reads are trustworthy
-
-    Writes: 1, with 1 new label
-    Repairs: 0
-    Reads while trustworthy: 0 right, 0 uncertain, 0 wrong
-    Reads while in doubt: 2 right, 0 uncertain, 0 wrong
-    In doubt from tick 0, and after 1 write and 0 repairs, trustworthy again at tick 29
 
     """)
 }

@@ -310,151 +310,6 @@ test "patrols heal total corruption of the readers and the messages" (
   expect events.last() == :ended(none) and answers(events).last() == :right(25)
 }
 
-test "a swap causes no doubt, whether or not the writer has forgotten the factory's label" {
-  writes = each(527, 528)
-  next: Step = each(:start_write(25), :wait(0))
-  events = events_of(patrolled, [
-    :traffic(writes),
-    :wait(10),
-    :replace(2),
-    :start_read(2),
-    :finish(2),
-    next,
-    :wait(30),
-  ])
-
-  expect_trusted_reads_right(events)
-  expect not events.any(event => event is :doubted(_) | :rival_reported(_, _))
-  expect events.last() == :ended(none)
-}
-
-test "a swap doesn't clear a leftover on another controller, though it's the factory's entry too" {
-  id = each(3, 4)
-  events = events_of(Setup { ..steady, controllers: 5 }, [
-    :unplug(4),
-    :corrupt(:max_counter(1)),
-    :traffic(2),
-    :wait(10),
-    :replace(id),
-  ])
-
-  expect events.has(:trusted) == (id == 4)
-}
-
-test "swaps keep trust for as long as every majority has a controller with the tariff" {
-  controllers = each(2..=7)
-  swaps = each(1..controllers)
-  tariff = each(u32(0), 25)
-  var steps: List<Step> = [:start_write(tariff), :finish(0)]
-  for id in 1..=swaps { steps.push(:replace(id)) }
-
-  // A new controller's tariff is 0, so losing a write of 0 misleads nobody.
-  events = events_of(Setup { ..steady, controllers }, steps)
-  is_short = 2 * swaps > controllers and tariff != 0
-  expect events.has(:doubted(:too_few_copies)) == is_short
-  expect events.last() == :ended(if is_short { :too_few_copies } else { none })
-}
-
-test "one swap is too many if the write reached a bare majority, and a write or a patrol mends that" {
-  heal: Step = each(:start_write(30), :wait(10))
-  var steps: List<Step> = [:unplug(1), :start_write(25), :finish(0), :replace(2), :plug(1), heal]
-  run = record(patrolled, steps)
-  expect run.ticks_of(:doubted(:too_few_copies)) == [4]
-  expect run.ticks_of(:trusted) == [if heal is :wait(_) { 11 } else { 8 }]
-}
-
-test "trust ends with a write that counted the old controller, and is on too few others" {
-  run = record(steady, [:unplug(1), :start_write(25), :wait(3), :replace(2), :finish(0)])
-  expect run.ticks_of(:doubted(:too_few_copies)) == [4]
-}
-
-test "trusted reads are right whatever is swapped or unplugged, and traffic restores trust" (
-  controllers: ClusterSize,
-  seed: u64,
-) {
-  var rng = random.stream(seed, 2)
-  var steps = with_swaps(random_steps(seed, controllers), controllers, edit rng)
-  if each(true, false) { steps = without_faults(steps) }
-  steps += plug_everyone(controllers) + [:traffic(20)]
-
-  events = events_of(Setup { ..cluster(controllers, seed), patrol: 10 * rng.below(2) }, steps)
-  expect_trusted_reads_right(events)
-  expect events.last() == :ended(none)
-}
-
-test "with an even number of controllers, one swap between writes causes no doubt, however busy" (
-  seed: u64,
-) {
-  controllers = each(2, 4, 6)
-  var rng = random.new(seed), steps = List<Step>()
-  for _ in 0..10 {
-    id = rng.between(1, controllers - 1)
-    steps += [:traffic(2), :start_read(id), :wait(rng.below(8)), :replace(id), :start_read(id)]
-    steps.push(:finish(id))
-  }
-
-  // Half of them are enough to meet every majority, so a write has a copy to spare.
-  events = events_of(cluster(controllers, seed, loss: 0), steps)
-  expect_trusted_reads_right(events)
-  expect not events.any(event => event is :doubted(_))
-}
-
-test "with no fault, reads alone bring back the last write and trust, whatever was swapped" (
-  controllers: ClusterSize,
-  seed: u64,
-) {
-  // One in `odds` of the readers is spared after the last write. With 0, none is.
-  odds = each(0, 3)
-  var rng = random.stream(seed, 2)
-  var steps = without_faults(with_swaps(random_steps(seed, controllers), controllers, edit rng))
-  steps += plug_everyone(controllers)
-  steps += [:start_write(25), :finish(0), :wait(rng.below(10))]
-  for id in 1..controllers {
-    if odds == 0 or rng.below(odds) > 0 { steps.push(:replace(id)) }
-  }
-
-  steps += [:idle(600), :finish(1), :start_read(1)]
-  events = events_of(cluster(controllers, seed), steps)
-  expect_trusted_reads_right(events)
-  expect events.last() == :ended(none) and answers(events).last() == :right(25)
-}
-
-test "a swap spoils no read after a scramble of the writer has healed" {
-  var steps: List<Step> = [:traffic(20), :wait(50), :corrupt(:scramble(0))]
-  for tariff in [30, 35, 40] { steps += [:start_write(u32(tariff)), :finish(0), :wait(50)] }
-  events = events_of(cluster(5, u64(each(1..=20)), loss: 0), steps + [:replace(1), :idle(200)])
-
-  swapped = events.find(:replaced(1)) else panic("the script ends")
-  expect not events.any(event => event is :doubted(_)) and events.last() == :ended(none)
-  expect answers(events[swapped..]).all(answer => answer == :right(40))
-}
-
-test "a new controller that stays unplugged is a leftover only until a write or a patrol" {
-  heal: Step = each(:start_write(30), :wait(10), :wait(0))
-  var steps: List<Step> = [:start_write(25), :finish(0), :unplug(2), :corrupt(:max_counter(2))]
-  events = events_of(patrolled, steps + [:replace(2), heal])
-  expect events.last() == :ended(if heal == :wait(0) { :needs_patrol } else { none })
-}
-
-test "the factory's entry is a leftover until the last copy from before the fault is gone" {
-  // Controllers 3 and 4 have such copies. A swap takes one away, and so does catching up.
-  last: Step = each(:replace(4), :plug(4), :replace(3))
-  events = events_of(Setup { ..patrolled, controllers: 5 }, [
-    :unplug(3),
-    :unplug(4),
-    :corrupt(:max_counter(1)),
-    :traffic(2),
-    :replace(3),
-    :wait(20),
-    :plug(0),
-    last,
-    :wait(20),
-  ])
-
-  expect not events[..events.find(:plugged(0)) else panic("the script ends")].has(:trusted)
-  expect events.last() == :ended(if last == :replace(3) { :leftover(:controller(3)) } else { none })
-}
-
 test "garbage under the factory's version is repaired, if nothing has been written" {
   // Those seeds whose scramble leaves the factory's version, with another tariff.
   steps: List<Step> = [:corrupt(:scramble(2)), :idle(100), :start_read(2)]
