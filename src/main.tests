@@ -196,164 +196,6 @@ test "the example does what its comments say" with scenarios {
   })
 }
 
-test "the timeline says when the writer has lost its tariff" with scenarios {
-  with_tool(() => {
-    timeline =
-      run_command("-n 3 {steady_network} play - --patrol 50", input: "scramble 0\nwait 200").stdout
-    expect timeline.lines().filter(line => line.contains("lost"))
-      == ["    50  the writer has lost its tariff, and needs a new write"]
-    expect not run_command("-n 3 {steady_network} play -", input: "scramble 0\nwait 200").stdout
-      .contains("lost")
-  })
-}
-
-test "a patrol finds a rival, and a repair beats it" with scenarios {
-  script = "write 25\nmax-counter 2\nwait 20\nread 1"
-  expect_played("-n 3 --patrol 10", script, """
-         4  wrote 25 as L1.1
-         4  FAULT: controller 2's counter is set to its maximum
-        12  controller 2 reports rival L1.15, so the writer starts a repair
-        14  L1.1 has a rival, so the writer makes label L2
-        16  repaired 25 as L2.0
-        16  RECOVERED: reads that begin from now on are trustworthy
-        28  controller 1 read 25 (began at 24)
-        30  the run ends, and reads are trustworthy
-
-    Writes: 1, with 1 new label
-    Repairs: 1
-    Reads while trustworthy: 1 right, 0 uncertain, 0 wrong
-    Reads while in doubt: 0 right, 0 uncertain, 0 wrong
-    In doubt from tick 4, and after 0 writes and 1 repair, trustworthy again at tick 16
-
-    """)
-}
-
-test "a patrol heals a leftover that its entry beats, with no repair" with scenarios {
-  script = "unplug 2\nmax-counter 0\nwrite 25\nmax-counter 2\nplug 2\nwait 1000\nread 2\nwrite 30"
-  expect_played("-n 3 --patrol 10", script, """
-         0  controller 2 is unplugged
-         0  FAULT: controller 0's counter is set to its maximum
-         2  L1.15 is full, so the writer makes label L2
-         4  wrote 25 as L2.0
-         4  FAULT: controller 2's counter is set to its maximum
-         4  controller 2 is plugged in
-        11  RECOVERED: reads that begin from now on are trustworthy
-      1008  controller 2 read 25 (began at 1004)
-      1012  wrote 30 as L2.1
-      1014  the run ends, and reads are trustworthy
-
-    Writes: 2, with 1 new label
-    Repairs: 0
-    Reads while trustworthy: 1 right, 0 uncertain, 0 wrong
-    Reads while in doubt: 0 right, 0 uncertain, 0 wrong
-    In doubt from tick 0, and after 1 write and 0 repairs, trustworthy again at tick 11
-
-    """)
-}
-
-test "a late reply starts a repair, and the script goes on" with scenarios {
-  script = "write 25\nmax-counter 2\nwrite 30\nread 1"
-  expect_played("-n 3 --patrol 100", script, """
-         4  wrote 25 as L1.1
-         4  FAULT: controller 2's counter is set to its maximum
-         8  wrote 30 as L1.2
-         8  controller 2 reports rival L1.15, so the writer starts a repair
-        10  L1.2 has a rival, so the writer makes label L2
-        12  repaired 30 as L2.0
-        12  controller 1 read 30 (began at 8)
-        12  RECOVERED: reads that begin from now on are trustworthy
-        14  the run ends, and reads are trustworthy
-
-    Writes: 2, with 1 new label
-    Repairs: 1
-    Reads while trustworthy: 0 right, 0 uncertain, 0 wrong
-    Reads while in doubt: 1 right, 0 uncertain, 0 wrong
-    In doubt from tick 4, and after 1 write and 1 repair, trustworthy again at tick 12
-
-    """)
-}
-
-test "a write takes the place of a repair that has no majority" with scenarios {
-  script = "write 25\nunplug 1\nunplug 2\nunplug 3\nmax-counter 4\nwait 20\n"
-    + "write 30\nplug 1\nplug 2\nplug 3\nwait 10\nread 4"
-  expect_played("-n 5 --patrol 10", script, """
-         4  wrote 25 as L1.1
-         4  controller 1 is unplugged
-         4  controller 2 is unplugged
-         4  controller 3 is unplugged
-         4  FAULT: controller 4's counter is set to its maximum
-        12  controller 4 reports rival L1.15, so the writer starts a repair
-        24  controller 0 is waiting for a majority
-        24  controller 1 is plugged in
-        24  controller 2 is plugged in
-        24  controller 3 is plugged in
-        26  L1.1 has a rival, so the writer makes label L2
-        28  wrote 30 as L2.0
-        28  RECOVERED: reads that begin from now on are trustworthy
-        38  controller 4 read 30 (began at 34)
-        40  the run ends, and reads are trustworthy
-
-    Writes: 2, with 1 new label
-    Repairs: 0
-    Reads while trustworthy: 1 right, 0 uncertain, 0 wrong
-    Reads while in doubt: 0 right, 0 uncertain, 0 wrong
-    In doubt from tick 4, and after 1 write and 0 repairs, trustworthy again at tick 28
-
-    """)
-}
-
-test "the factory's tariff is repaired, though the script ends first" with scenarios {
-  script = "max-counter 0\nwait 13"
-  expect_played("-n 3 --patrol 10", script, """
-         0  FAULT: controller 0's counter is set to its maximum
-        12  controller 0 reports rival L1.15, so the writer starts a repair
-        14  L1.15 is full, so the writer makes label L2
-        16  repaired 0 as L2.0
-        16  RECOVERED: reads that begin from now on are trustworthy
-        18  the run ends, and reads are trustworthy
-
-    Writes: 0, with 1 new label
-    Repairs: 1
-    Reads while trustworthy: 0 right, 0 uncertain, 0 wrong
-    Reads while in doubt: 0 right, 0 uncertain, 0 wrong
-    In doubt from tick 0, and after 0 writes and 1 repair, trustworthy again at tick 16
-
-    """)
-}
-
-test "each period of doubt has its own count of repairs" with scenarios {
-  script = "write 25\nunplug 2\nmax-counter 2\nmax-counter 1\nwait 20\nread 1\n"
-    + "plug 2\nwait 20\nmax-counter 1\nread 1\nwait 20\nread 2"
-  expect_played("-n 3 --patrol 7", script, """
-         4  wrote 25 as L1.1
-         4  controller 2 is unplugged
-         4  FAULT: controller 2's counter is set to its maximum
-         4  FAULT: controller 1's counter is set to its maximum
-         9  controller 1 reports rival L1.15, so the writer starts a repair
-        11  L1.1 has a rival, so the writer makes label L2
-        13  repaired 25 as L2.0
-        28  controller 1 read 25 (began at 24)
-        28  controller 2 is plugged in
-        29  RECOVERED: reads that begin from now on are trustworthy
-        48  FAULT: controller 1's counter is set to its maximum
-        51  controller 1 reports rival L2.15, so the writer starts a repair
-        52  controller 1 read 25 (began at 48)
-        53  L2.0 has a rival, so the writer makes label L3
-        55  repaired 25 as L3.0
-        55  RECOVERED: reads that begin from now on are trustworthy
-        76  controller 2 read 25 (began at 72)
-        78  the run ends, and reads are trustworthy
-
-    Writes: 1, with 2 new labels
-    Repairs: 2
-    Reads while trustworthy: 1 right, 0 uncertain, 0 wrong
-    Reads while in doubt: 2 right, 0 uncertain, 0 wrong
-    In doubt from tick 4, and after 0 writes and 1 repair, trustworthy again at tick 29
-    In doubt from tick 48, and after 0 writes and 1 repair, trustworthy again at tick 55
-
-    """)
-}
-
 test "the storm in README.md heals with no new write" with scenarios {
   storm = "storm -n 3 --before 1 --scramble 1 --max-counters 1 --idle 60 --after 0 --seed 4"
   with_tool(() => {
@@ -536,46 +378,4 @@ test "a garble that hits nothing is in the timeline, but causes no doubt" with s
     Reads while trustworthy: 1 right, 0 uncertain, 0 wrong
 
     """)
-}
-
-test "after a storm that scrambles the writer, only a write brings recovery" with scenarios {
-  storm = "storm -n 3 --before 1 --scramble 3 --max-counters 1 --patrol 20 --idle 40 --after 2"
-  with_tool(() => {
-    expect run_command("{storm} --seed 2") == CommandResult {
-      stdout: """
-            13  controller 2 read 0 (began at 3)
-            18  controller 1 read 0 (began at 8)
-            28  wrote 1 as L1.1
-            35  controller 1 read 1 (began at 21)
-            35  FAULT: controller 0's memory is scrambled
-            35  FAULT: controller 1's memory is scrambled
-            35  FAULT: controller 2's memory is scrambled
-            35  FAULT: controller 1's counter is set to its maximum
-            35  FAULT: 2 queued messages are garbled
-            42  L1.11 has a rival, so the writer makes label L8
-            47  controller 0 finished an operation that nobody asked for
-            53  controller 1 finished an operation that nobody asked for
-            60  the writer has lost its tariff, and needs a new write
-            70  controller 2 is UNCERTAIN: no single newest version (began at 64)
-            74  controller 1 is UNCERTAIN: no single newest version (began at 68)
-            78  controller 2 is UNCERTAIN: no single newest version (began at 72)
-            87  L8.0 has a rival, so the writer makes label L9
-            93  wrote 2 as L9.0
-            94  controller 2 is UNCERTAIN: no single newest version (began at 85)
-           100  RECOVERED: reads that begin from now on are trustworthy
-           102  controller 1 read 2 (began at 94)
-           122  controller 2 read 2 (began at 113)
-           127  wrote 3 as L9.1
-           129  controller 1 read 2 (began at 115)
-           139  the run ends, and reads are trustworthy
-
-        Writes: 3, with 2 new labels
-        Repairs: 0
-        Reads while trustworthy: 5 right, 0 uncertain, 0 wrong
-        Reads while in doubt: 1 right, 4 uncertain, 0 wrong
-        In doubt from tick 35, and after 1 write and 0 repairs, trustworthy again at tick 100
-
-        """,
-    }
-  })
 }

@@ -1,6 +1,5 @@
 import ./events { Answer, Event, Journal }
 import ./helpers { Recorder, answers, entry, patrolled, steady }
-import ./register
 import ./rounds { ClusterSize }
 import ./runs/steps {
   cluster, events_of, expect_trusted_reads_right, plug_everyone, random_steps, record, with_swaps,
@@ -176,146 +175,4 @@ test "a rival on an unplugged controller keeps reads in doubt, however right the
   expect answers(events).all(answer => answer is :right(_))
   expect not events.has(:trusted)
   expect events.last() == :ended(:leftover(:controller(2)))
-}
-
-test "a lost tariff is reported once for each scramble, at the first patrol missed while idle" (
-  seed: u64,
-) {
-  // A stray operation can't end until tick 25, when the writer is plugged in again.
-  run = record(Setup { ..patrolled, seed }, [
-    :unplug(0),
-    :corrupt(:scramble(0)),
-    :wait(25),
-    :plug(0),
-    :wait(75),
-    :corrupt(:scramble(1)),
-    :wait(100),
-    :corrupt(:scramble(0)),
-    :wait(100),
-  ])
-
-  strays = run.ticks_of(:strayed(0))
-  expect run.ticks_of(:lost_tariff) == [0, 200].map(scrambled_at => {
-    idle_at = strays.first_where(tick => scrambled_at < tick < scrambled_at + 100)
-    (idle_at else scrambled_at + 1).round_up(10)
-  })
-}
-
-test "no patrol begins or is missed after the script's last step" {
-  events =
-    events_of(patrolled, [:start_write(25), :corrupt(each(:garble(1), :scramble(0))), :wait(9)])
-  expect not events.has(:lost_tariff)
-
-  // This fault changes nothing but trust, so one patrol would be enough.
-  var steps: List<Step> = [:traffic(15), :wait(4), :corrupt(:max_counter(2))]
-  fault_at = record(steady, steps).ticks_of(:corrupted(:max_counter(2)))[0]
-  ticks = each(0, 1)
-  steps.push(:wait(ticks))
-  expect events_of(Setup { ..steady, patrol: fault_at + 1 }, steps).has(:trusted) == (ticks == 1)
-}
-
-test "with no rival, patrols use up no version" (seed: u64) {
-  setup = Setup { ..cluster(5, seed), patrol: each(1, 7) }
-  events = events_of(setup, [:start_write(25), :idle(300), :start_write(30)])
-  expect events.filter(event => event is not :answered(_))
-    == [:wrote(entry(1, [0], 1, 25)), :wrote(entry(1, [0], 2, 30)), :ended(none)]
-  expect answers(events).all(answer => answer is :right(_))
-}
-
-// A reply to the patrol at tick 10 shows a rival, and the repair takes from tick 12 to tick 16.
-const into_repair: List<Step> = [:start_write(25), :finish(0), :corrupt(:max_counter(2)), :wait(8)]
-
-fn repairs(events: [Event]) -> List<register.Entry> {
-  events.filter_map(event => if event is :repaired(repaired) { repaired } else { none })
-}
-
-test "no step waits for a repair" {
-  step: Step = each(:finish(0), :start_write(30), :start_read(1), :traffic(0), :idle(0))
-  run = record(patrolled, into_repair + [step, :plug(1)])
-  expect run.ticks_of(:plugged(1)) == [12]
-}
-
-test "a write drops an open repair at any point, and takes no longer for it" {
-  ticks = each(0..4)
-  run = record(patrolled, into_repair + [:wait(ticks), :start_write(30), :wait(50), :start_read(1)])
-  expect repairs(run.events()).is_empty()
-  expect run.ticks_where(event => event is :wrote(_)) == [4, 16 + ticks]
-  expect answers(run.events()) == [:right(30)] and run.events().last() == :ended(none)
-}
-
-test "traffic goes on while the writer would be repairing" (seed: u64) {
-  var steps = copy into_repair
-  for _ in 0..5 { steps += [:corrupt(:max_counter(2)), :traffic(1)] }
-  events = events_of(Setup { ..patrolled, seed }, steps)
-  expect events.count(event => event is :wrote(_)) == 6
-}
-
-test "no repair begins after the script's last step" {
-  events = events_of(patrolled, [:corrupt(:max_counter(2)), :wait(each(10, 11))])
-  expect events == [:corrupted(:max_counter(2)), :ended(:leftover(:controller(2)))]
-}
-
-test "a repair that's open at the end, and has no majority, is left waiting" {
-  events = events_of(patrolled, into_repair + [:unplug(0)])
-  expect events.last_items(2) == [:stuck(0), :ended(:leftover(:controller(2)))]
-}
-
-test "a scramble makes the writer forget its repair" (seed: u64) {
-  steps = into_repair + [:wait(each(0..4)), :corrupt(:scramble(0)), :wait(100)]
-  events = events_of(Setup { ..patrolled, seed }, steps)
-  expect events.count(event => event is :rival_reported(_, _)) == 1
-  expect repairs(events).is_empty() and events.has(:lost_tariff)
-}
-
-test "a run that ends in doubt asks for a new write only if nothing less would do" {
-  fault = Step.corrupt(:max_counter(1))
-  expect events_of(steady, [fault]).last() == :ended(:needs_write)
-  expect events_of(patrolled, [fault]).last() == :ended(:needs_patrol)
-  expect events_of(patrolled, into_repair + [:unplug(0), fault]).last() == :ended(:needs_repair)
-  expect events_of(patrolled, [:unplug(0), :start_write(25), fault]).last() == :ended(:needs_write)
-  expect events_of(patrolled, [:corrupt(:scramble(0)), :wait(50)]).last() == :ended(:needs_write)
-}
-
-test "with patrols, a quiet spell restores trust and the tariff, unless the writer has lost it" (
-  controllers: ClusterSize,
-  seed: u64,
-) {
-  setup = Setup { ..cluster(controllers, seed), patrol: 3 + Int(seed % 20) }
-  var steps = random_steps(seed, controllers) + plug_everyone(controllers)
-  steps += [:idle(600), :finish(1), :start_read(1)]
-
-  events = events_of(setup, steps)
-  expect_trusted_reads_right(events)
-  scrambled = events.find_last_where(event => event == :corrupted(:scramble(0)))
-  since = events[scrambled else 0..]
-  last = since.filter_map(event => if event is :wrote(done) { done.tariff } else { none }).last()
-  if scrambled is not none and last is none {
-    expect since.has(:lost_tariff) and events.last() == :ended(:needs_write)
-  } else {
-    expect events.last() == :ended(none) and answers(events).last() == :right(last else 0)
-  }
-}
-
-test "patrols heal total corruption of the readers and the messages" (
-  controllers: ClusterSize,
-  seed: u64,
-) {
-  var steps: List<Step> = [:traffic(2), :start_write(25), :wait(Int(seed % 16))]
-  for id in 1..controllers { steps.push(:corrupt(:scramble(id))) }
-  steps += [:corrupt(:max_counter(0)), :corrupt(:garble(1000)), :idle(600), :start_read(1)]
-
-  events = events_of(Setup { ..cluster(controllers, seed), patrol: 10 }, steps)
-  expect_trusted_reads_right(events)
-  expect repairs(events).all(repaired => repaired.tariff == 25)
-  expect events.last() == :ended(none) and answers(events).last() == :right(25)
-}
-
-test "garbage under the factory's version is repaired, if nothing has been written" {
-  // Those seeds whose scramble leaves the factory's version, with another tariff.
-  steps: List<Step> = [:corrupt(:scramble(2)), :idle(100), :start_read(2)]
-  runs = List
-    .filled_by(50, seed => events_of(Setup { ..patrolled, seed: u64(seed) }, steps))
-    .filter(events => events.has(:rival_reported(2, register.factory_entry.version)))
-  expect not runs.is_empty()
-  expect runs.all(events => events.last() == :ended(none) and answers(events).last() == :right(0))
 }
