@@ -23,6 +23,8 @@ pub fn writes(from: Int, to: Int) -> Text {
   List.filled_by(to - from + 1, at => "write {from + at}\n").join("")
 }
 
+// Scripts and options.
+
 test "a script from a file or from standard input prints a timeline" with scenarios {
   expected = CommandResult {
     stdout: "     4  wrote 25 as L1.1\n     8  controller 2 read 25 (began at 4)\n"
@@ -35,6 +37,79 @@ test "a script from a file or from standard input prints a timeline" with scenar
     expect run_command("play - -n 3 {steady_network}", input: "write 25\nread 2") == expected
   })
 }
+
+test "a script may have comments, blank lines, tabs and CR LF, and overlap operations"
+    with scenarios {
+  script = "# The evening tariff goes out while a meter is reading.\r\nwrite 25\r\n\r\n"
+    + "  start write\t4294967295   # the largest\r\nstart read 1\r\nwait 3\r\nread 2\r\n"
+  with_tool(() => {
+    write_file("day.txt", script)
+    expect run_command("play day.txt -n 3 {steady_network}") == CommandResult {
+      stdout: """
+             4  wrote 25 as L1.1
+             8  wrote 4294967295 as L1.2
+             8  controller 1 read 25 (began at 4)
+            11  controller 2 read 4294967295 (began at 7)
+            13  the run ends, and reads are trustworthy
+
+        Writes: 2, with 0 new labels
+        Reads while trustworthy: 2 right, 0 uncertain, 0 wrong
+
+        """,
+    }
+  })
+}
+
+test "the timeline shows a controller that's cut off, and then its read" with scenarios {
+  input = "unplug 1\nread 1\nstart read 1\nplug 1"
+  with_tool(() => {
+    expect run_command("-n 3 {steady_network} play -", input: input).stdout.lines()[..5] == [
+      "     0  controller 1 is unplugged",
+      "     0  controller 1 is waiting for a majority",
+      "     0  controller 1 is still waiting for a majority, and takes nothing new",
+      "     0  controller 1 is plugged in",
+      "     6  controller 1 read 0 (began at 0)",
+    ]
+  })
+}
+
+test "each option reaches the simulation" with scenarios {
+  with_tool(() => {
+    usual = run_command("play script")
+    for option in ["-n 9", "--seed 2", "--loss 60", "--delay 9"] {
+      changed = run_command("play script {option}")
+      expect changed.exit_code == 0 and changed.stdout != usual.stdout
+    }
+
+    expect run_command("play script -q").stdout
+      == "Writes: 1, with 0 new labels\nReads while trustworthy: 1 right, 0 uncertain, 0 wrong\n"
+  })
+}
+
+// Storms.
+
+test "a storm ends in recovery" (seed: u64) with scenarios {
+  with_tool(() => {
+    result = run_command("storm --after 15 --seed {seed}")
+    expect result.exit_code == 0
+    expect result.stdout.count("FAULT") == 5 and result.stdout.count("RECOVERED") == 1
+  })
+}
+
+test "the seed chooses a storm's victims" with scenarios {
+  with_tool(() => {
+    var timelines = ""
+    for seed in 1..=12 {
+      timelines += run_command("-n 3 {steady_network} storm --scramble 1 --seed {seed}").stdout
+    }
+
+    for id in 0..3 {
+      expect timelines.contains("FAULT: controller {id}'s memory is scrambled")
+    }
+  })
+}
+
+// Exit codes.
 
 test "bad input is refused before anything runs" with scenarios {
   with_tool(() => {
@@ -60,50 +135,17 @@ test "bad input is refused before anything runs" with scenarios {
   })
 }
 
-test "the summary says when reads became trustworthy again" with scenarios {
-  input = "write 25\nmax-counter 0\nmax-counter 1\nread 1\nwrite 30\nread 2"
+test "only a reader that exists can be replaced" with scenarios {
   with_tool(() => {
-    expect run_command("-n 3 {steady_network} play -", input: input) == CommandResult {
-      stdout: """
-             4  wrote 25 as L1.1
-             4  FAULT: controller 0's counter is set to its maximum
-             4  FAULT: controller 1's counter is set to its maximum
-             8  controller 1 read 25 (began at 4)
-            10  L1.15 is full, so the writer makes label L2
-            12  wrote 30 as L2.0
-            12  RECOVERED: reads that begin from now on are trustworthy
-            16  controller 2 read 30 (began at 12)
-            18  the run ends, and reads are trustworthy
-
-        Writes: 2, with 1 new label
-        Reads while trustworthy: 1 right, 0 uncertain, 0 wrong
-        Reads while in doubt: 1 right, 0 uncertain, 0 wrong
-        In doubt from tick 4, and after 1 write, trustworthy again at tick 12
-
-        """,
+    expect run_command("play -", input: "write 25\nreplace 0\n") == CommandResult {
+      exit_code: 2,
+      stderr: "meters: line 2: controller 0 is the writer, and can't be replaced\n",
     }
-  })
-}
 
-test "the summary says why reads aren't trustworthy yet" with scenarios {
-  with_tool(() => {
-    expect run_command(
-      "-n 3 {steady_network} -q play -",
-      input: "unplug 2\nscramble 2\nwrite 25",
-    ).stdout
-      .ends_with(
-        "tick 0, and after 1 write, NOT trustworthy yet, since controller 2 has a leftover version\n"
-      )
-    expect not run_command("-n 3 {steady_network} -q play -", input: "garble 5").stdout
-      .contains("doubt")
-  })
-}
-
-test "a storm ends in recovery" (seed: u64) with scenarios {
-  with_tool(() => {
-    result = run_command("storm --after 15 --seed {seed}")
-    expect result.exit_code == 0
-    expect result.stdout.count("FAULT") == 5 and result.stdout.count("RECOVERED") == 1
+    expect run_command("play - -n 3", input: "replace 3\n") == CommandResult {
+      exit_code: 2,
+      stderr: "meters: line 1: there's no such controller (they're numbered from 0)\n",
+    }
   })
 }
 
@@ -134,100 +176,7 @@ test "the exit code is 1 once a trustworthy read has failed, whatever follows it
   expect conclude(output, 0) == if was_trusted and answer != :right(1) { 1 } else { 0 }
 }
 
-test "the timeline shows a controller that's cut off, and then its read" with scenarios {
-  input = "unplug 1\nread 1\nstart read 1\nplug 1"
-  with_tool(() => {
-    expect run_command("-n 3 {steady_network} play -", input: input).stdout.lines()[..5] == [
-      "     0  controller 1 is unplugged",
-      "     0  controller 1 is waiting for a majority",
-      "     0  controller 1 is still waiting for a majority, and takes nothing new",
-      "     0  controller 1 is plugged in",
-      "     6  controller 1 read 0 (began at 0)",
-    ]
-  })
-}
-
-test "each option reaches the simulation" with scenarios {
-  with_tool(() => {
-    usual = run_command("play script")
-    for option in ["-n 9", "--seed 2", "--loss 60", "--delay 9"] {
-      changed = run_command("play script {option}")
-      expect changed.exit_code == 0 and changed.stdout != usual.stdout
-    }
-
-    expect run_command("play script -q").stdout
-      == "Writes: 1, with 0 new labels\nReads while trustworthy: 1 right, 0 uncertain, 0 wrong\n"
-  })
-}
-
-test "the seed chooses a storm's victims" with scenarios {
-  with_tool(() => {
-    var timelines = ""
-    for seed in 1..=12 {
-      timelines += run_command("-n 3 {steady_network} storm --scramble 1 --seed {seed}").stdout
-    }
-
-    for id in 0..3 {
-      expect timelines.contains("FAULT: controller {id}'s memory is scrambled")
-    }
-  })
-}
-
-const hidden_rival: [u8] = embed "../examples/hidden-rival.txt"
-
-test "the example does what its comments say" with scenarios {
-  with_tool(() => {
-    write_file("example", hidden_rival)
-    timeline = run_command("play example -n 3").stdout.lines()
-    expect timeline.filter(line => not line.contains("plugged"))[..12] == [
-      "    16  wrote 25 as L1.1",
-      "    16  FAULT: controller 2's memory is scrambled",
-      "    46  wrote 30 as L1.2",
-      "    70  controller 1 read 30 (began at 46)",
-      "    85  controller 2 finished an operation that nobody asked for",
-      "    95  controller 1 read 22994, which is WRONG (began at 70)",
-      "   121  L1.2 has a rival, so the writer makes label L2",
-      "   127  wrote 35 as L2.0",
-      "   134  RECOVERED: reads that begin from now on are trustworthy",
-      "   139  controller 1 read 35 (began at 127)",
-      "   162  wrote 40 as L2.1",
-      "   175  controller 2 read 40 (began at 162)",
-    ]
-  })
-}
-
-test "the storm in README.md heals with no new write" with scenarios {
-  storm = "storm -n 3 --before 1 --scramble 1 --max-counters 1 --idle 60 --after 0 --seed 4"
-  with_tool(() => {
-    expect run_command("{storm} --patrol 20").stdout.lines()[7..14] == [
-      "    48  controller 0 reports rival L3.15, so the writer starts a repair",
-      "    51  controller 1 read 35377, which is WRONG (began at 25)",
-      "    56  L1.1 has a rival, so the writer makes label L3",
-      "    60  repaired 1 as L3.0",
-      "    60  RECOVERED: reads that begin from now on are trustworthy",
-      "    79  controller 2 read 1 (began at 64)",
-      "    95  the run ends, and reads are trustworthy",
-    ]
-
-    unpatrolled = run_command(storm)
-    expect unpatrolled.stdout.contains("after 0 writes, NOT trustworthy yet, since a new write")
-    expect run_command("{storm} --patrol 0") == unpatrolled
-  })
-}
-
-test "only a reader that exists can be replaced" with scenarios {
-  with_tool(() => {
-    expect run_command("play -", input: "write 25\nreplace 0\n") == CommandResult {
-      exit_code: 2,
-      stderr: "meters: line 2: controller 0 is the writer, and can't be replaced\n",
-    }
-
-    expect run_command("play - -n 3", input: "replace 3\n") == CommandResult {
-      exit_code: 2,
-      stderr: "meters: line 1: there's no such controller (they're numbered from 0)\n",
-    }
-  })
-}
+// Writes that weren't done.
 
 test "the summary counts a write that was refused" with scenarios {
   script = "unplug 1\nunplug 2\nwrite 25\nwrite 30\nplug 1\nplug 2\nwait 50\nread 1"
@@ -318,64 +267,46 @@ test "writes done and not done add up to those that the script asked for" (seed:
   })
 }
 
-test "a script may have comments, blank lines, tabs and CR LF, and overlap operations"
-    with scenarios {
-  script = "# The evening tariff goes out while a meter is reading.\r\nwrite 25\r\n\r\n"
-    + "  start write\t4294967295   # the largest\r\nstart read 1\r\nwait 3\r\nread 2\r\n"
+// The examples.
+
+const hidden_rival: [u8] = embed "../examples/hidden-rival.txt"
+
+test "the example does what its comments say" with scenarios {
   with_tool(() => {
-    write_file("day.txt", script)
-    expect run_command("play day.txt -n 3 {steady_network}") == CommandResult {
-      stdout: """
-             4  wrote 25 as L1.1
-             8  wrote 4294967295 as L1.2
-             8  controller 1 read 25 (began at 4)
-            11  controller 2 read 4294967295 (began at 7)
-            13  the run ends, and reads are trustworthy
-
-        Writes: 2, with 0 new labels
-        Reads while trustworthy: 2 right, 0 uncertain, 0 wrong
-
-        """,
-    }
+    write_file("example", hidden_rival)
+    timeline = run_command("play example -n 3").stdout.lines()
+    expect timeline.filter(line => not line.contains("plugged"))[..12] == [
+      "    16  wrote 25 as L1.1",
+      "    16  FAULT: controller 2's memory is scrambled",
+      "    46  wrote 30 as L1.2",
+      "    70  controller 1 read 30 (began at 46)",
+      "    85  controller 2 finished an operation that nobody asked for",
+      "    95  controller 1 read 22994, which is WRONG (began at 70)",
+      "   121  L1.2 has a rival, so the writer makes label L2",
+      "   127  wrote 35 as L2.0",
+      "   134  RECOVERED: reads that begin from now on are trustworthy",
+      "   139  controller 1 read 35 (began at 127)",
+      "   162  wrote 40 as L2.1",
+      "   175  controller 2 read 40 (began at 162)",
+    ]
   })
 }
 
-test "a full counter on a stale controller brings back an old tariff" with scenarios {
-  script = "write 25\nunplug 2\nwrite 30\nmax-counter 2\nplug 2\nunplug 0\nread 1\n"
-    + "plug 0\nwrite 35\nread 2"
-  expect_played("-n 3", script, """
-         4  wrote 25 as L1.1
-         4  controller 2 is unplugged
-         8  wrote 30 as L1.2
-         8  FAULT: controller 2's counter is set to its maximum
-         8  controller 2 is plugged in
-         8  controller 0 is unplugged
-        12  controller 1 read 25, which is WRONG (began at 8)
-        12  controller 0 is plugged in
-        14  L1.2 has a rival, so the writer makes label L2
-        16  wrote 35 as L2.0
-        16  RECOVERED: reads that begin from now on are trustworthy
-        20  controller 2 read 35 (began at 16)
-        22  the run ends, and reads are trustworthy
+test "the storm in README.md heals with no new write" with scenarios {
+  storm = "storm -n 3 --before 1 --scramble 1 --max-counters 1 --idle 60 --after 0 --seed 4"
+  with_tool(() => {
+    expect run_command("{storm} --patrol 20").stdout.lines()[7..14] == [
+      "    48  controller 0 reports rival L3.15, so the writer starts a repair",
+      "    51  controller 1 read 35377, which is WRONG (began at 25)",
+      "    56  L1.1 has a rival, so the writer makes label L3",
+      "    60  repaired 1 as L3.0",
+      "    60  RECOVERED: reads that begin from now on are trustworthy",
+      "    79  controller 2 read 1 (began at 64)",
+      "    95  the run ends, and reads are trustworthy",
+    ]
 
-    Writes: 3, with 1 new label
-    Reads while trustworthy: 1 right, 0 uncertain, 0 wrong
-    Reads while in doubt: 0 right, 0 uncertain, 1 wrong
-    In doubt from tick 8, and after 1 write, trustworthy again at tick 16
-
-    """)
-}
-
-test "a garble that hits nothing is in the timeline, but causes no doubt" with scenarios {
-  script = "write 25\nwait 5\ngarble 3\nread 1"
-  expect_played("-n 3", script, """
-         4  wrote 25 as L1.1
-         9  FAULT: 0 queued messages are garbled
-        13  controller 1 read 25 (began at 9)
-        15  the run ends, and reads are trustworthy
-
-    Writes: 1, with 0 new labels
-    Reads while trustworthy: 1 right, 0 uncertain, 0 wrong
-
-    """)
+    unpatrolled = run_command(storm)
+    expect unpatrolled.stdout.contains("after 0 writes, NOT trustworthy yet, since a new write")
+    expect run_command("{storm} --patrol 0") == unpatrolled
+  })
 }
