@@ -1,7 +1,9 @@
 // Decides when reads are trustworthy, by looking inside every controller and message at once, as
 // only a simulator can. It doesn't go by how reads have turned out, since a run of right ones says
 // nothing about a rival that's still hidden. The controllers never consult it.
-import ./register { Entry, Tariff }
+part trust/factory
+
+import ./register { Entry, Tariff, factory_entry }
 import ./rounds { Round }
 
 pub type Place = controller(id: Size) | network
@@ -23,6 +25,8 @@ pub data Snapshot {
   outlooks: List<Outlook> = [],
 }
 
+fn Snapshot.shows(self, entry: Entry) -> Bool { @sightings.any(seen => seen.entry == entry) }
+
 pub type Doubt =
   | needs_write      // No write has finished on a majority since the trouble began.
   | needs_patrol     // The same, but the writer is idle and has its tariff, so a patrol may do.
@@ -33,13 +37,12 @@ pub type Doubt =
 
 // `sound` has the entries that were made for real writes or repairs, or sent in a patrol, since the
 // last fault, and that every later one has beaten. So among themselves, they're in the order that
-// they were made. The factory's entry comes before them, once it's no leftover.
+// they were made. When the factory's entry may come before them is decided in trust/factory.stet.
 pub type Trust {
   pub readonly since: Int? = 0,
-  pub readonly sound: List<Entry> = [register.factory_entry],
+  pub readonly sound: List<Entry> = [factory_entry],
   pub readonly drained_at: Int = 0,
-  has_old_factory_entry: Bool = false,  // Whether a copy from before the last fault may remain.
-  swapped_in: Set<Size> = Set(),        // The controllers that are new since then.
+  old_copies: OldCopies = :gone,
 }
   claim every later, entry in @sound {
     every earlier in 0..later { entry.version.beats(@sound[earlier].version) }
@@ -54,7 +57,7 @@ pub fn Trust.covers(self, began_at: Int) -> Bool { @since is some(since) and sin
 pub fn Trust.note_fault(edit self, drained_at: Int) {
   claim @since is none and @sound.is_empty() and @drained_at == drained_at
 
-  self = Trust { since: none, sound: [], drained_at, has_old_factory_entry: true }
+  self = Trust { since: none, sound: [], drained_at, old_copies: :suspected(Set()) }
 }
 
 // The writer has made this entry for a write or a repair, or has sent it in a patrol.
@@ -64,35 +67,6 @@ pub fn Trust.note_sound(edit self, entry: Entry) {
 
   @sound.retain(earlier => entry.version.beats(earlier.version))
   @sound.push(entry)
-}
-
-// The snapshot is from just after the swap, before the new controller has passed its entry on.
-pub fn Trust.note_swap(edit self, id: Size, snapshot: Snapshot) {
-  // A swap doesn't stand in for a write, and makes nothing but the factory's entry sound.
-  claim @since == old @since and @drained_at == old @drained_at
-  claim @sound.last() == (old @sound).last()
-  claim every entry in @sound { entry == register.factory_entry or (old @sound).has(entry) }
-
-  @swapped_in.add(id)
-  @admit_factory_entry(snapshot)
-}
-
-// After a fault, the factory's entry is a leftover until no copy from before the fault remains, and
-// some other entry is sound. From then on it's only out of date, wherever a swap brings it back.
-pub fn Trust.admit_factory_entry(edit self, snapshot: Snapshot) {
-  // It doesn't stand in for a write, and makes nothing else sound.
-  claim @since == old @since and @drained_at == old @drained_at
-  claim @sound.last() == (old @sound).last()
-  claim every entry in @sound { entry == register.factory_entry or (old @sound).has(entry) }
-
-  // Copies look alike, so each one that isn't on a new controller may be an old one.
-  factory = register.factory_entry
-  @has_old_factory_entry = @has_old_factory_entry and snapshot.sightings.any(seen => {
-    seen.entry == factory and not (seen.place is :controller(id) and @swapped_in.has(id))
-  })
-
-  if @has_old_factory_entry or @sound.is_empty() { return }
-  if @sound.all(entry => entry.version.beats(factory.version)) { @sound.insert(0, factory) }
 }
 
 // Whether the last write is over, and more than half of the controllers hold it.
@@ -148,35 +122,35 @@ pub fn Trust.doubt(self, now: Int, snapshot: Snapshot) -> Doubt? {
 
 // Grants or withdraws trust, and returns the doubt if there is one.
 pub fn Trust.review(edit self, now: Int, snapshot: Snapshot) -> Doubt? {
+  spec admitted = (old self).with_factory_entry_admitted(snapshot)
   claim (result is none) == (@since is not none)
   claim (result is none)
     == (not (old @sound).is_empty()
-      and (every seen in snapshot.sightings { (old @sound).has(seen.entry) })
+      and (every seen in snapshot.sightings { admitted.sound.has(seen.entry) })
       and if old @since is not none {
-        not snapshot.outlooks.any(outlook => (old self).could_mislead(outlook))
+        not snapshot.outlooks.any(outlook => admitted.could_mislead(outlook))
       } else {
         (old self).is_written(snapshot.held, snapshot.is_writing) and now >= @drained_at
       })
 
-  // Trust is never backdated, and a review makes nothing sound, and forgets nothing that's in
+  // Trust is never backdated, and a review makes nothing else sound, and forgets nothing that's in
   // sight.
   claim if @since is some(since) { since == (old @since else now) }
   claim @drained_at == old @drained_at and @sound.last() == (old @sound).last()
-  claim every entry in @sound { (old @sound).has(entry) }
-  claim every seen in snapshot.sightings { @sound.has(seen.entry) == (old @sound).has(seen.entry) }
+  claim every entry in @sound { admitted.sound.has(entry) }
+  claim every seen in snapshot.sightings {
+    @sound.has(seen.entry) == admitted.sound.has(seen.entry)
+  }
 
+  @admit_factory_entry(snapshot)
   doubt = @doubt(now, snapshot)
   @since = if doubt is none { @since else now } else { none }
   @forget_unseen(snapshot)
   doubt
 }
 
-// An entry that's gone from everywhere can't come back, except the factory's, in a swap.
+// No controller can pass on an entry that's gone from everywhere.
 fn Trust.forget_unseen(edit self, snapshot: Snapshot) {
   latest = @sound.last()
-  @sound.retain(entry => {
-    entry == latest
-      or entry == register.factory_entry
-      or snapshot.sightings.any(seen => seen.entry == entry)
-  })
+  @sound.retain(entry => entry == latest or snapshot.shows(entry))
 }

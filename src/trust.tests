@@ -6,7 +6,7 @@ fn holding(held: [Entry]) -> Snapshot {
 }
 
 test "after a fault, trust needs a write, no leftovers and a drained network" {
-  before = register.factory_entry
+  before = factory_entry
   after = entry(2, [1], 0, 25)
   var trust = Trust()
   expect trust.covers(0)
@@ -66,7 +66,7 @@ test "half of the controllers aren't enough for trust to come back" {
 test "the factory's entry doesn't stand in for a write" {
   var trust = Trust()
   trust.note_fault(0)
-  snapshot = holding([entry(2, [1], 0, 25), register.factory_entry])
+  snapshot = holding([entry(2, [1], 0, 25), factory_entry])
   trust.note_swap(1, snapshot)
   expect trust.review(1, snapshot) == :needs_write
 }
@@ -76,7 +76,19 @@ test "a swap keeps trust whether or not the versions in sight list the factory's
   last = entry(41, [40, 1], 0, 30)
   var trust = Trust()
   for issued in [earlier, last] { trust.note_sound(issued) }
-  snapshot = holding([last, each(earlier, last), register.factory_entry])
+  snapshot = holding([last, each(earlier, last), factory_entry])
   trust.note_swap(2, snapshot)
   expect trust.review(1, snapshot) is none
+}
+
+test "the factory's entry is only out of date when a swap brings it back after a recovery" {
+  last = entry(2, [1], 0, 25)
+  var trust = Trust()
+  trust.note_fault(0)
+  trust.note_sound(last)
+  expect trust.review(1, holding([last, last, factory_entry])) == :leftover(:controller(2))
+  expect trust.review(2, holding([last, last, last])) is none
+
+  trust.note_swap(2, holding([last, last, factory_entry]))
+  expect trust.review(3, holding([last, factory_entry, factory_entry])) is none
 }

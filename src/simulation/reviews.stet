@@ -6,9 +6,7 @@ fn Simulation.review_trust(edit self) {
   claim if old @trust.since is none { (@trust.since is not none) == @has_recovered() }
 
   was_trusted = @trust.since is not none
-  snapshot = @snapshot()
-  @trust.admit_factory_entry(snapshot)
-  match @trust.review(@now, snapshot) {
+  match @trust.review(@now, @snapshot()) {
     some(doubt) => if was_trusted {
       // As after a fault, `judge` looks back no further than this. If a lucky read then rules out
       // too much, the outlooks show it.
