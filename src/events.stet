@@ -1,6 +1,6 @@
 // What happens in a simulation, as it's told to whoever is watching.
 import ./register { Entry, Tariff }
-import ./trust { Doubt }
+import ./trust { Doubt, Risk }
 import ./versions { Version }
 
 pub port Journal {
@@ -26,8 +26,8 @@ pub type Event =
   | repaired(Entry)
   | lost_tariff  // The writer has missed a patrol, since its memo is scrambled.
   | answered(Reading)
-  | trusted         // Reads that begin from now on are trustworthy.
-  | doubted(Doubt)  // Trust was lost with no new fault.
+  | trusted        // Reads that begin from now on are trustworthy.
+  | doubted(Risk)  // Trust was lost with no new fault.
   | ended(Doubt?)
   | stuck(id: Size)    // Its operation stays open, and ends once it can reach a majority.
   | skipped(id: Size)  // It was asked to start an operation while it was stuck.

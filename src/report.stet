@@ -1,6 +1,6 @@
 // Prints a simulation's events as a timeline, and then a summary.
 import ./events { Answer, Event, Journal, Reading }
-import ./trust { Doubt }
+import ./trust { Doubt, Place }
 import ./versions { Version }
 
 type Tally { right: Size = 0, uncertain: Size = 0, wrong: Size = 0 }
@@ -93,15 +93,21 @@ fn counted(count: Int, singular: Str, plural: Str) -> Text {
 
 fn version_name(version: Version) -> Text { "L{version.label.id}.{version.counter}" }
 
+fn describe_leftover(place: Place) -> Text {
+  match place {
+    :controller(id) => "controller {id} has a leftover version"
+    :network => "a queued message has a leftover version"
+  }
+}
+
 fn explain(doubt: Doubt) -> Text {
   match doubt {
+    :risk(:leftover(place)) => describe_leftover(place)
+    :risk(:too_few_copies) => "too few controllers hold the latest tariff"
     :needs_write => "a new write has to finish first"
     :needs_patrol => "a patrol, a repair or a write has to come first"
     :needs_repair => "the repair, or a write in its place, has to finish first"
-    :leftover(:controller(id)) => "controller {id} has a leftover version"
-    :leftover(:network) => "a queued message has a leftover version"
     :late_replies => "replies from before the fault may still arrive"
-    :too_few_copies => "too few controllers hold the latest tariff"
   }
 }
 
@@ -134,7 +140,8 @@ fn describe(event: Event) -> Text {
       "FAULT: {counted(count, "queued message is", "queued messages are")} garbled"
     :trusted => "RECOVERED: reads that begin from now on are trustworthy"
     :doubted(:too_few_copies) => "DOUBT: after a swap, a read could miss the latest tariff"
-    :doubted(doubt) => "DOUBT: the writer's record no longer covers everyone: {explain(doubt)}"
+    :doubted(:leftover(place)) =>
+      "DOUBT: the writer's record no longer covers everyone: {describe_leftover(place)}"
     :ended(none) => "the run ends, and reads are trustworthy"
     :ended(some(doubt)) => "the run ends, and reads aren't trustworthy: {explain(doubt)}"
     :strayed(id) => "controller {id} finished an operation that nobody asked for"

@@ -41,13 +41,23 @@ test "the timeline says why reads aren't trustworthy" {
     (Doubt.needs_write, "a new write has to finish first"),
     (:needs_patrol, "a patrol, a repair or a write has to come first"),
     (:needs_repair, "the repair, or a write in its place, has to finish first"),
-    (:leftover(:controller(2)), "controller 2 has a leftover version"),
-    (:leftover(:network), "a queued message has a leftover version"),
+    (:risk(:leftover(:controller(2))), "controller 2 has a leftover version"),
+    (:risk(:leftover(:network)), "a queued message has a leftover version"),
+    (:risk(:too_few_copies), "too few controllers hold the latest tariff"),
     (:late_replies, "replies from before the fault may still arrive"),
   )
 
   expect describe(:ended(doubt)) == "the run ends, and reads aren't trustworthy: {why}"
-  expect describe(:doubted(doubt)) == "DOUBT: the writer's record no longer covers everyone: {why}"
+}
+
+test "the timeline says what has ended trust" {
+  forgotten = "DOUBT: the writer's record no longer covers everyone"
+  expect describe(:doubted(:leftover(:controller(2))))
+    == "{forgotten}: controller 2 has a leftover version"
+  expect describe(:doubted(:leftover(:network)))
+    == "{forgotten}: a queued message has a leftover version"
+  expect describe(:doubted(:too_few_copies))
+    == "DOUBT: after a swap, a read could miss the latest tariff"
 }
 
 test "each kind of answer is counted by itself" {

@@ -15,7 +15,7 @@ import ./noise { Noise }
 import ./register { Entry, Tariff }
 import ./rounds { ClusterSize, Outcome }
 import ./writer { Writer }
-import ./trust { Doubt, Outlook, Sighting, Snapshot, Trust }
+import ./trust { Activity, Outlook, Sighting, Snapshot, Trust }
 import ./versions { Version }
 
 // `patrol` is the number of ticks from one patrol to the next. With 0, there are none.

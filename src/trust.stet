@@ -15,25 +15,39 @@ pub data Sighting { place: Place, entry: Entry }
 // entries that it could be counted with, short of catching up.
 pub data Outlook { allowed: List<Tariff>, reports: List<List<Entry>> }
 
-// `lack` is the doubt to give if no write, or nothing that stands in for one, is on a majority.
+// What the writer is doing, and what it could do that would count as a write. `patrolling` is idle
+// too, but with patrols on and a tariff to send.
+pub table Activity | is_busy: Bool | next_step: Doubt {
+  idle             | false         | :needs_write
+  patrolling       | false         | :needs_patrol
+  writing          | true          | :needs_write
+  repairing        | true          | :needs_repair
+}
+
 // `outlooks` is for the reads that a swap may have put at risk.
 pub data Snapshot {
   sightings: List<Sighting>,
   held: List<Entry>,
-  is_writing: Bool,
-  lack: Doubt = :needs_write,
+  writer: Activity,
   outlooks: List<Outlook> = [],
 }
 
 fn Snapshot.shows(self, entry: Entry) -> Bool { @sightings.any(seen => seen.entry == entry) }
 
-pub type Doubt =
-  | needs_write      // No write has finished on a majority since the trouble began.
-  | needs_patrol     // The same, but the writer is idle and has its tariff, so a patrol may do.
-  | needs_repair     // The same, but a repair is open.
+// How a read could go wrong. Apart from a fault, only these end trust.
+pub type Risk =
   | leftover(Place)  // An entry there is one that later versions aren't sure to beat.
-  | late_replies     // Replies from before the fault may be on their way, with tags that now match.
   | too_few_copies   // Since a swap, a majority could give a read nothing but out-of-date entries.
+
+// Why reads aren't trustworthy. All but a risk only keep trust from coming back.
+pub type Doubt =
+  | risk(Risk)
+  | needs_write   // No write has finished on a majority since the trouble began.
+  | needs_patrol  // The same, but the writer is idle and has its tariff, so a patrol may do.
+  | needs_repair  // The same, but a repair is open.
+  | late_replies  // Replies from before the fault may be on their way, with tags that now match.
+
+pub type Change = lost(Risk) | regained
 
 // `sound` has the entries that were made for real writes or repairs, or sent in a patrol, since the
 // last fault, and that every later one has beaten. So among themselves, they're in the order that
@@ -47,6 +61,8 @@ pub type Trust {
   claim every later, entry in @sound {
     every earlier in 0..later { entry.version.beats(@sound[earlier].version) }
   }
+
+  claim @since is none or not @sound.is_empty()
 
 pub fn Trust.new() -> Trust { Trust {} }
 
@@ -99,42 +115,60 @@ pub proof fn no_quorum_misleads(trust: Trust, outlook: Outlook, round: Round, ch
     <= outlook.reports.count(entries => entries.any(entry => chosen.covers(entry)))
 }
 
-// Why reads aren't trustworthy, if they aren't. Trust lasts for as long as every entry is sound,
-// and swaps leave enough copies. To come back, it also needs the last write on a majority, since
-// rivals may have undone it there.
-pub fn Trust.doubt(self, now: Int, snapshot: Snapshot) -> Doubt? {
-  latest = @sound.last() else return snapshot.lack
-  if snapshot.sightings.first_where(sighting => not @sound.has(sighting.entry)) is some(found) {
-    return :leftover(found.place)
-  }
+fn Trust.find_leftover(self, snapshot: Snapshot) -> Place? {
+  snapshot.sightings.first_where(seen => not @sound.has(seen.entry))?.place
+}
 
-  shortage: Doubt? = if snapshot.outlooks.any(outlook => @could_mislead(outlook)) {
-    :too_few_copies
-  } else {
-    none
-  }
+fn Trust.has_too_few_copies(self, snapshot: Snapshot) -> Bool {
+  snapshot.outlooks.any(outlook => @could_mislead(outlook))
+}
 
-  if @since is not none { return shortage }
+// Trust lasts until there's one of these.
+fn Trust.risk(self, snapshot: Snapshot) -> Risk? {
+  if @find_leftover(snapshot) is some(place) { return :leftover(place) }
+  if @has_too_few_copies(snapshot) { :too_few_copies } else { none }
+}
+
+// The first thing that keeps trust from coming back, if anything does.
+fn Trust.obstacle(self, now: Int, snapshot: Snapshot) -> Doubt? {
+  // With nothing sound, every entry is a leftover, and only the writer can change that.
+  latest = @sound.last() else return snapshot.writer.next_step
+  if @find_leftover(snapshot) is some(place) { return :risk(:leftover(place)) }
+
+  // The last write has to be on a majority, since rivals or swaps may have undone it there. If
+  // swaps have left too few copies, that's the better reason, since a read may mend it with no help
+  // from the writer.
   holders = snapshot.held.count(entry => entry == latest)
-  if snapshot.is_writing or 2 * holders <= snapshot.held.size { return shortage else snapshot.lack }
+  if snapshot.writer.is_busy or 2 * holders <= snapshot.held.size {
+    if @has_too_few_copies(snapshot) { return :risk(:too_few_copies) }
+    return snapshot.writer.next_step
+  }
+
   if now < @drained_at { :late_replies } else { none }
 }
 
-// Grants or withdraws trust, and returns the doubt if there is one.
-pub fn Trust.review(edit self, now: Int, snapshot: Snapshot) -> Doubt? {
+// Why reads aren't trustworthy, if they aren't.
+pub fn Trust.doubt(self, now: Int, snapshot: Snapshot) -> Doubt? {
+  if @since is none { @obstacle(now, snapshot) } else { :risk(try @risk(snapshot)) }
+}
+
+// Grants or withdraws trust, and returns the change if there is one.
+pub fn Trust.review(edit self, now: Int, snapshot: Snapshot) -> Change? {
+  claim (result is some(:lost(_))) == (old @since is not none and @since is none)
+  claim (result == :regained) == (old @since is none and @since is not none)
+
   spec admitted = (old self).with_factory_entry_admitted(snapshot)
-  claim (result is none) == (@since is not none)
-  claim (result is none)
+  claim (@since is not none)
     == (not (old @sound).is_empty()
       and (every seen in snapshot.sightings { admitted.sound.has(seen.entry) })
       and if old @since is not none {
         not snapshot.outlooks.any(outlook => admitted.could_mislead(outlook))
       } else {
-        (old self).is_written(snapshot.held, snapshot.is_writing) and now >= @drained_at
+        (old self).is_written(snapshot.held, snapshot.writer.is_busy) and now >= @drained_at
       })
 
-  // Trust is never backdated, and a review makes nothing else sound, and forgets nothing that's in
-  // sight.
+  // Trust is never backdated. A review makes nothing sound but the factory's entry, and forgets
+  // nothing that's in sight.
   claim if @since is some(since) { since == (old @since else now) }
   claim @drained_at == old @drained_at and @sound.last() == (old @sound).last()
   claim every entry in @sound { admitted.sound.has(entry) }
@@ -143,10 +177,19 @@ pub fn Trust.review(edit self, now: Int, snapshot: Snapshot) -> Doubt? {
   }
 
   @admit_factory_entry(snapshot)
-  doubt = @doubt(now, snapshot)
-  @since = if doubt is none { @since else now } else { none }
+  var change: Change? = none
+  if @since is none {
+    if @obstacle(now, snapshot) is none {
+      @since = now
+      change = :regained
+    }
+  } else if @risk(snapshot) is some(risk) {
+    @since = none
+    change = :lost(risk)
+  }
+
   @forget_unseen(snapshot)
-  doubt
+  change
 }
 
 // No controller can pass on an entry that's gone from everywhere.

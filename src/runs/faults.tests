@@ -132,7 +132,7 @@ test "a rival on an unplugged controller keeps reads in doubt, however right the
   events = events_of(cluster(3, seed), [:unplug(2), :corrupt(:max_counter(2)), :traffic(10)])
   expect answers(events).all(answer => answer is :right(_))
   expect not events.has(:trusted)
-  expect events.last() == :ended(:leftover(:controller(2)))
+  expect events.last() == :ended(:risk(:leftover(:controller(2))))
 }
 
 test "the summary says why reads aren't trustworthy yet" with scenarios {

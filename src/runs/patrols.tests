@@ -297,7 +297,7 @@ test "no patrol begins or is missed after the script's last step" {
 
 test "no repair begins after the script's last step" {
   events = events_of(patrolled, [:corrupt(:max_counter(2)), :wait(each(10, 11))])
-  expect events == [:corrupted(:max_counter(2)), :ended(:leftover(:controller(2)))]
+  expect events == [:corrupted(:max_counter(2)), :ended(:risk(:leftover(:controller(2))))]
 }
 
 test "the factory's tariff is repaired, though the script ends first" with scenarios {
@@ -321,7 +321,7 @@ test "the factory's tariff is repaired, though the script ends first" with scena
 
 test "a repair that's open at the end, and has no majority, is left waiting" {
   events = events_of(patrolled, into_repair + [:unplug(0)])
-  expect events.last_items(2) == [:stuck(0), :ended(:leftover(:controller(2)))]
+  expect events.last_items(2) == [:stuck(0), :ended(:risk(:leftover(:controller(2))))]
 }
 
 test "a run that ends in doubt asks for a new write only if nothing less would do" {

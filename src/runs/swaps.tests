@@ -101,7 +101,7 @@ test "swaps keep trust for as long as every majority has a controller with the t
   events = events_of(Setup { ..steady, controllers }, steps)
   is_short = 2 * swaps > controllers and tariff != 0
   expect events.has(:doubted(:too_few_copies)) == is_short
-  expect events.last() == :ended(if is_short { :too_few_copies } else { none })
+  expect events.last() == :ended(if is_short { :risk(:too_few_copies) } else { none })
 }
 
 test "of four controllers, two may be swapped at once, but not three" with scenarios {
@@ -371,7 +371,8 @@ test "the factory's entry is a leftover until the last copy from before the faul
   ])
 
   expect not events[..events.find(:plugged(0)) else panic("the script ends")].has(:trusted)
-  expect events.last() == :ended(if last == :replace(3) { :leftover(:controller(3)) } else { none })
+  expect events.last()
+    == :ended(if last == :replace(3) { :risk(:leftover(:controller(3))) } else { none })
 }
 
 test "trust comes back once the last old copy of the factory's entry is swapped out"

@@ -5,15 +5,15 @@ fn Simulation.review_trust(edit self) {
   claim if @trust.since is not none { @has_no_leftover() }
   claim if old @trust.since is none { (@trust.since is not none) == @has_recovered() }
 
-  was_trusted = @trust.since is not none
-  match @trust.review(@now, @snapshot()) {
-    some(doubt) => if was_trusted {
+  change = @trust.review(@now, @snapshot()) else return
+  match change {
+    :regained => @note(:trusted)
+    :lost(risk) => {
       // As after a fault, `judge` looks back no further than this. If a lucky read then rules out
       // too much, the outlooks show it.
       if @has_swapped { @history.limit_lookback() }
-      @note(:doubted(doubt))
+      @note(:doubted(risk))
     }
-    none => if not was_trusted { @note(:trusted) }
   }
 }
 
@@ -36,23 +36,14 @@ fn Simulation.snapshot(self) -> Snapshot {
   }
 
   held = @nodes.map(node => node.controller.held)
-  Snapshot {
-    sightings,
-    held,
-    is_writing: not @is_idle(writer_id),
-    lack: @lack(),
-    outlooks: @outlooks(),
-  }
+  Snapshot { sightings, held, writer: @writer_activity(), outlooks: @outlooks() }
 }
 
-// What the writer would have to do next for trust to come back. With patrols, it may not be a
-// write.
-fn Simulation.lack(self) -> Doubt {
-  if @is_repairing(writer_id) { return :needs_repair }
-  if @patrol_period > 0 and @writer().last_entry() is not none {
-    :needs_patrol
+fn Simulation.writer_activity(self) -> Activity {
+  if @is_idle(writer_id) {
+    if @patrol_period > 0 and @writer().last_entry() is not none { :patrolling } else { :idle }
   } else {
-    :needs_write
+    if @is_repairing(writer_id) { :repairing } else { :writing }
   }
 }
 

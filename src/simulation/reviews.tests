@@ -17,7 +17,7 @@ test "a leftover in a queued message keeps reads in doubt until it's gone" {
   var simulation = nearly_recovered()
   simulation.network.queue.push(Envelope { sender: 1, recipient: 2, due: 20, message })
   simulation.wait(16)
-  expect simulation.trust.since is none and simulation.doubt() == :leftover(:network)
+  expect simulation.trust.since is none and simulation.doubt() == :risk(:leftover(:network))
   simulation.tick()
   expect simulation.trust.since == 20
 }
@@ -33,7 +33,7 @@ test "a leftover in an open operation keeps reads in doubt until that ends" {
   simulation.unplug(2)
   simulation.nodes[2].controller.role = role
   simulation.wait(20)
-  expect simulation.trust.since is none and simulation.doubt() == :leftover(:controller(2))
+  expect simulation.trust.since is none and simulation.doubt() == :risk(:leftover(:controller(2)))
   simulation.plug(2)
   simulation.wait(10)
   expect simulation.trust.since is not none
