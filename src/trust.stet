@@ -32,8 +32,6 @@ pub data Snapshot {
   outlooks: List<Outlook> = [],
 }
 
-fn Snapshot.shows(self, entry: Entry) -> Bool { @sightings.any(seen => seen.entry == entry) }
-
 // How a read could go wrong. Apart from a fault, only these end trust.
 pub type Risk =
   | leftover(Place)  // An entry there is one that later versions aren't sure to beat.
@@ -192,8 +190,9 @@ pub fn Trust.review(edit self, now: Int, snapshot: Snapshot) -> Change? {
   change
 }
 
-// No controller can pass on an entry that's gone from everywhere.
 fn Trust.forget_unseen(edit self, snapshot: Snapshot) {
   latest = @sound.last()
-  @sound.retain(entry => entry == latest or snapshot.shows(entry))
+  @sound.retain(entry => {
+    entry == latest or can_come_back(entry) or snapshot.sightings.any(seen => seen.entry == entry)
+  })
 }

@@ -1,7 +1,10 @@
-// The rule for the factory's entry, which is the only one that can come back once it's gone, in a
-// swap. After a fault, it's a leftover until no copy from before the fault remains, and some other
-// entry is sound. From then on it's only out of date, wherever it turns up.
+// The rule for the factory's entry. After a fault, it's a leftover until no copy from before the
+// fault remains, and some other entry is sound. From then on it's only out of date, wherever a swap
+// brings it back.
 part of trust
+
+// No other entry can come back once it's gone from everywhere.
+fn can_come_back(entry: Entry) -> Bool { entry == factory_entry }
 
 // Whether a copy from before the last fault may remain. Copies look alike, so each one is suspected
 // unless it's on a controller that has been swapped in since.
@@ -26,8 +29,7 @@ pub fn Trust.note_swap(edit self, id: Size, snapshot: Snapshot) {
   @old_copies.look_for(snapshot)
 }
 
-// Each review begins with this, so the entry can be forgotten like any other while it's out of
-// sight.
+// Each review begins with this. Every other version beats the factory's, so its place is the first.
 fn Trust.admit_factory_entry(edit self, snapshot: Snapshot) {
   // It doesn't stand in for a write, makes nothing else sound, and forgets nothing.
   claim @since == old @since and @drained_at == old @drained_at
@@ -38,9 +40,7 @@ fn Trust.admit_factory_entry(edit self, snapshot: Snapshot) {
   @old_copies.look_for(snapshot)
   oldest = @sound.first() else return
   is_there_already = oldest.version == factory_entry.version
-  if @old_copies is :gone and not is_there_already and snapshot.shows(factory_entry) {
-    @sound.insert(0, factory_entry)
-  }
+  if @old_copies is :gone and not is_there_already { @sound.insert(0, factory_entry) }
 }
 
 spec fn Trust.with_factory_entry_admitted(self, snapshot: Snapshot) -> Trust {
