@@ -12,13 +12,14 @@ pub type Answer = right(Tariff) | wrong(Tariff) | uncertain
 // `was_trusted` is whether reads were trustworthy for all of the time that this one took.
 pub data Reading { reader: Size, began_at: Int, answer: Answer, was_trusted: Bool }
 
-pub type Fault =
-  | max_counter(id: Size)   // Fills the counter that a controller holds, and the writer's own.
-  | scramble(id: Size)      // Replaces all of a controller's memory.
-  | garble(messages: Size)  // Replaces that many queued messages, or all if there are fewer.
+pub type MessageCount = Size where it > 0
+
+// What a fault has hit.
+pub type Damage = filled_counter(id: Size) | scrambled(id: Size) | garbled(MessageCount)
 
 pub type Event =
-  | corrupted(Fault)
+  | corrupted(Damage)
+  | nothing_garbled    // A garble hit no message, so it has no effect on trust.
   | strayed(id: Size)  // It finished an operation that only its scrambled memory asked for.
   | relabeled(before: Version, after: Version)
   | wrote(Entry)

@@ -163,7 +163,7 @@ test "the exit code is 1 once a trustworthy read has failed, whatever follows it
   var output = Report(false)
   with Journal = edit output {
     Journal.note(1, :answered(Reading { reader: 1, began_at: 0, answer, was_trusted }))
-    Journal.note(2, :corrupted(:scramble(1)))
+    Journal.note(2, :corrupted(:scrambled(1)))
     Journal.note(3, :trusted)
     Journal.note(4, :answered(Reading {
       reader: 1,

@@ -52,14 +52,13 @@ pub Report is Journal {
       :repaired(_) => @repairs += 1
       :answered(reading) if reading.was_trusted => @trusted_reads.add(reading.answer)
       :answered(reading) => @other_reads.add(reading.answer)
-      :corrupted(:garble(0)) => {}
       :corrupted(_) | :doubted(_) => {
         @outage = @outage
           else Outage { began_at: tick, writes_before: @writes, repairs_before: @repairs }
       }
       :trusted => @end_outage("trustworthy again at tick {tick}")
       :ended(some(doubt)) => @end_outage("NOT trustworthy yet, since {explain(doubt)}")
-      :ended(none) | :rival_reported(_, _) | :lost_tariff | :strayed(_) => {}
+      :ended(none) | :nothing_garbled | :rival_reported(_, _) | :lost_tariff | :strayed(_) => {}
       :stuck(_) | :skipped(_) | :unplugged(_) | :plugged(_) | :replaced(_) => {}
     }
   }
@@ -134,10 +133,11 @@ fn describe(event: Event) -> Text {
     :repaired(entry) => "repaired {entry.tariff} as {version_name(entry.version)}"
     :lost_tariff => "the writer has lost its tariff, and needs a new write"
     :answered(reading) => describe_reading(reading)
-    :corrupted(:max_counter(id)) => "FAULT: controller {id}'s counter is set to its maximum"
-    :corrupted(:scramble(id)) => "FAULT: controller {id}'s memory is scrambled"
-    :corrupted(:garble(count)) =>
+    :corrupted(:filled_counter(id)) => "FAULT: controller {id}'s counter is set to its maximum"
+    :corrupted(:scrambled(id)) => "FAULT: controller {id}'s memory is scrambled"
+    :corrupted(:garbled(count)) =>
       "FAULT: {counted(count, "queued message is", "queued messages are")} garbled"
+    :nothing_garbled => "FAULT: 0 queued messages are garbled"
     :trusted => "RECOVERED: reads that begin from now on are trustworthy"
     :doubted(:too_few_copies) => "DOUBT: after a swap, a read could miss the latest tariff"
     :doubted(:leftover(place)) =>

@@ -24,8 +24,8 @@ test "the timeline tells right, wrong and uncertain reads apart" {
 }
 
 test "the timeline says how many messages are garbled" {
-  expect describe(:corrupted(:garble(1))) == "FAULT: 1 queued message is garbled"
-  expect describe(:corrupted(:garble(4))) == "FAULT: 4 queued messages are garbled"
+  expect describe(:corrupted(:garbled(1))) == "FAULT: 1 queued message is garbled"
+  expect describe(:corrupted(:garbled(4))) == "FAULT: 4 queued messages are garbled"
 }
 
 test "the timeline says why the writer makes a label" {
@@ -75,9 +75,9 @@ test "a period of doubt runs from the first fault or doubt until trust is back" 
   with Journal = edit report {
     events: List<Event> = [
       wrote,
-      :corrupted(:scramble(1)),
+      :corrupted(:scrambled(1)),
       wrote,
-      :corrupted(:garble(1)),
+      :corrupted(:garbled(1)),
       wrote,
       :trusted,
       :doubted(:leftover(:network)),
@@ -94,7 +94,7 @@ test "a period of doubt runs from the first fault or doubt until trust is back" 
 }
 
 test "large counts are printed as plain digits" {
-  expect describe(:corrupted(:garble(1200))) == "FAULT: 1200 queued messages are garbled"
+  expect describe(:corrupted(:garbled(1200))) == "FAULT: 1200 queued messages are garbled"
 
   var report = Report { ..Report(false, shows_repairs: true), writes: 1_048_565, repairs: 1000 }
   report.outage = Outage { began_at: 1000, writes_before: 0, repairs_before: 0 }

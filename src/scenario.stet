@@ -1,9 +1,8 @@
 // The steps that drive a simulation.
 import random
 import ./controller { writer_id }
-import ./events { Fault }
 import ./register { Tariff }
-import ./simulation { Setup, Simulation }
+import ./simulation { Fault, Setup, Simulation }
 
 pub type Step =
   | start_write(Tariff)

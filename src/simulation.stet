@@ -8,7 +8,7 @@ part simulation/verdicts
 
 import random
 import ./controller { Controller, writer_id }
-import ./events { Answer, Fault, Journal, Reading }
+import ./events { Answer, Damage, Journal, MessageCount, Reading }
 import ./history { History }
 import ./network { Conditions, Envelope, Network }
 import ./noise { Noise }

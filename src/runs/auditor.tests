@@ -1,11 +1,11 @@
 // Rules 5, 6 and 8 once more, from the words of NOTES.md, with no help from `history` or `trust`.
 import random
 import ../controller { writer_id }
-import ../events { Event, Fault, Journal, Reading }
+import ../events { Event, Journal, Reading }
 import ../helpers { Recorder }
 import ../network { Conditions }
 import ../register { Tariff }
-import ../simulation { Setup, Simulation, controller_of, hurry }
+import ../simulation { Fault, Setup, Simulation, controller_of, hurry }
 
 with Journal = Recorder {}
 
@@ -117,10 +117,9 @@ pub fn Auditor.catch_up(edit self) {
 
 fn Auditor.hear(edit self, event: Event) {
   match event {
-    :corrupted(:garble(0)) => {}
     :corrupted(_) | :doubted(_) => {
       @is_trusted = false
-      if event == :corrupted(:scramble(writer_id)) { @has_tariff = false }
+      if event == :corrupted(:scrambled(writer_id)) { @has_tariff = false }
       for _, edit open in @open_reads { open.is_trusted = false }
     }
     :trusted => @is_trusted = true

@@ -109,7 +109,7 @@ test "no more messages are garbled than were asked for, or than are queued" {
     :corrupt(:garble(2)),
     :corrupt(:garble(9)),
   ])
-  expect garbled[..2] == [:corrupted(:garble(2)), :corrupted(:garble(5))]
+  expect garbled[..2] == [:corrupted(:garbled(2)), :corrupted(:garbled(5))]
 }
 
 test "a garble that hits nothing is in the timeline, but causes no doubt" with scenarios {

@@ -289,7 +289,7 @@ test "no patrol begins or is missed after the script's last step" {
 
   // This fault changes nothing but trust, so one patrol would be enough.
   var steps: List<Step> = [:traffic(15), :wait(4), :corrupt(:max_counter(2))]
-  fault_at = record(steady, steps).ticks_of(:corrupted(:max_counter(2)))[0]
+  fault_at = record(steady, steps).ticks_of(:corrupted(:filled_counter(2)))[0]
   ticks = each(0, 1)
   steps.push(:wait(ticks))
   expect events_of(Setup { ..steady, patrol: fault_at + 1 }, steps).has(:trusted) == (ticks == 1)
@@ -297,7 +297,7 @@ test "no patrol begins or is missed after the script's last step" {
 
 test "no repair begins after the script's last step" {
   events = events_of(patrolled, [:corrupt(:max_counter(2)), :wait(each(10, 11))])
-  expect events == [:corrupted(:max_counter(2)), :ended(:risk(:leftover(:controller(2))))]
+  expect events == [:corrupted(:filled_counter(2)), :ended(:risk(:leftover(:controller(2))))]
 }
 
 test "the factory's tariff is repaired, though the script ends first" with scenarios {
@@ -345,7 +345,7 @@ test "with patrols, a quiet spell restores trust and the tariff, unless the writ
 
   events = events_of(setup, steps)
   expect_trusted_reads_right(events)
-  scrambled = events.find_last_where(event => event == :corrupted(:scramble(0)))
+  scrambled = events.find_last_where(event => event == :corrupted(:scrambled(0)))
   since = events[scrambled else 0..]
   last = since.filter_map(event => if event is :wrote(done) { done.tariff } else { none }).last()
   if scrambled is not none and last is none {

@@ -9,7 +9,8 @@ test "garble replaces as many messages as it says, and nothing else" (seed: u64)
   simulation.corrupt(:garble(limit), seed)
 
   queue = simulation.network.queue
-  expect Journal.events().last() == :corrupted(:garble(min(limit, 3)))
+  expect Journal.events().last()
+    == if limit == 0 { :nothing_garbled } else { :corrupted(:garbled(min(limit, 3))) }
   expect queue.count(envelope => not before.network.queue.has(envelope)) == min(limit, 3)
   expect queue.map(envelope => (envelope.sender, envelope.recipient, envelope.due)).sorted()
     == [(0, 0, 3), (0, 1, 3), (0, 2, 3)]
@@ -25,7 +26,7 @@ test "garble changes every message that it counts, at any point in an operation"
   before = copy simulation.network.queue
   simulation.corrupt(:garble(100), seed)
 
-  expect Journal.events().last() == :corrupted(:garble(6))
+  expect Journal.events().last() == :corrupted(:garbled(6))
   expect simulation.network.queue.all(envelope => not before.has(envelope))
 }
 
