@@ -93,7 +93,8 @@ pub fn Noise.controller(edit self, real: Controller) -> Controller {
     })
   }
 
-  // The memo is drawn last, so that it has no effect on a run without patrols.
+  // The order of the draws decides what garbage a seed gives. Drawing the memo any sooner would
+  // change the runs that users have recorded by their seeds.
   held = @entry()
   if edit role is :writer(scrambled) { scrambled.memo = @memo() }
   Controller { held, role }

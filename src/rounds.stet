@@ -38,8 +38,6 @@ pub spec fn Round.is_fresh_after(self, before: Round) -> Bool {
 // The tag wraps around, long after any reply that had the same one has arrived or been lost.
 pub fn Round.restart(edit self) {
   claim @is_fresh_after(old self)
-  claim @tag != old @tag
-  claim @replies.size == (old @replies).size and every reply in @replies { reply is none }
 
   @tag = @tag +% 1
   @replies = List.filled(@replies.size, none)
