@@ -9,7 +9,7 @@ pub type Note = asked(Tariff) | written(Entry)
 // fits a note.
 pub data Memo { note: Note, checksum: u64 }
 
-pub const factory = Memo(:written(register.factory_entry))
+pub const factory_memo = Memo(:written(register.factory_entry))
 
 pub fn Memo.new(note: Note) -> Memo {
   claim result.note == note and result.is_intact()

@@ -2,7 +2,7 @@ import ./helpers { entry }
 import ./labels
 
 test "a memo has a tariff at once, and an entry when the write is done" {
-  expect factory.tariff() == 0 and factory.last_entry() == register.factory_entry
+  expect factory_memo.tariff() == 0 and factory_memo.last_entry() == register.factory_entry
   expect Memo(:asked(25)).tariff() == 25 and Memo(:asked(25)).last_entry() is none
 
   written = entry(2, [1], 3, 25)

@@ -1,5 +1,5 @@
 test "garbage may beat a real version, lose to it, tie with it or be unrelated" {
-  real = Version { ..versions.first, counter: 1 }
+  real = Version { ..versions.factory_version, counter: 1 }
   var noise = Noise { rng: random.new(1), real }
   garbage = List.filled_by(200, _ => noise.version())
   expect garbage.any(version => version.label != real.label and version.beats(real))
@@ -12,7 +12,7 @@ test "garbage may beat a real version, lose to it, tie with it or be unrelated" 
 
 // What 200 scrambles make of one of three new controllers.
 fn scrambled(id: Size) -> List<Controller> {
-  var noise = Noise { rng: random.new(1), real: versions.first }
+  var noise = Noise { rng: random.new(1), real: versions.factory_version }
   List.filled_by(200, _ => noise.controller(Controller(id, 3)))
 }
 
@@ -72,7 +72,7 @@ test "a garbled message may be of any kind, and may keep its tag or not" {
   real: Message =
     each(:request(500, :query), :reply(Reply { tag: 500, held: register.factory_entry }))
 
-  var noise = Noise { rng: random.new(1), real: versions.first }
+  var noise = Noise { rng: random.new(1), real: versions.factory_version }
   var tags = List<u16>(), offered = List<Entry>(), reported = List<Entry>(), queries = 0
   for _ in 0..200 {
     match noise.message(real) {

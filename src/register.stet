@@ -4,7 +4,7 @@ import ./versions { Version }
 pub type Tariff = u32
 pub data Entry { version: Version, tariff: Tariff }
 
-pub const factory_entry = Entry { version: versions.first, tariff: 0 }
+pub const factory_entry = Entry { version: versions.factory_version, tariff: 0 }
 
 // Whether this is the other entry, or a newer one. Two tariffs under one version can only come from
 // corruption, and neither covers the other.

@@ -6,31 +6,33 @@ pub const max_counter = 15
 pub type Counter = Int where 0 <= it <= max_counter
 pub data Version { label: Label, counter: Counter }
 
+// This fills the places of the writer's record until there are rivals.
+const blank = Label { id: 0, beaten: [0; capacity] }
+
 // Every controller leaves the factory with this version, whose label beats the blank one. Once the
 // ids wrap around, a later label has the same id, but lists others.
-const blank = Label { id: 0, beaten: [0; capacity] }
-pub const first = Version { label: Label { id: 1, beaten: [0; capacity] }, counter: 0 }
+pub const factory_version = Version { label: Label { id: 1, beaten: [0; capacity] }, counter: 0 }
 
 // Counters are compared only under the same label. The factory's version is older than every other,
 // whatever their labels list, since a swap can bring it back at any time.
 pub fn Version.beats(self, other: Version) -> Bool {
   if @label == other.label { return @counter > other.counter }
-  self != first and (other == first or @label.beats(other.label))
+  self != factory_version and (other == factory_version or @label.beats(other.label))
 }
 
 // No two versions beat each other, and so none beats itself.
 pub proof fn winner_is_unique(a: Version, b: Version) { claim not (a.beats(b) and b.beats(a)) }
 
 // This holds whatever labels the writer has forgotten.
-pub proof fn first_is_oldest(other: Version) {
-  claim not first.beats(other)
-  claim other == first or other.beats(first)
+pub proof fn factory_version_is_oldest(other: Version) {
+  claim not factory_version.beats(other)
+  claim other == factory_version or other.beats(factory_version)
 }
 
 // What the writer keeps in order to make versions. `rivals` is its bounded record, with the label
 // that it saw most recently first. The fields are public because corruption can set them to
 // anything, and the claims below assume nothing about them.
-pub data Issuer { latest: Version = first, rivals: [Label; capacity] = [blank; capacity] }
+pub data Issuer { latest: Version = factory_version, rivals: [Label; capacity] = [blank; capacity] }
 
 // Each label but the last is still in the record, and at most one place further back.
 spec fn has_slipped_at_most_one(before: [Label; capacity], after: [Label; capacity]) -> Bool {
@@ -78,7 +80,8 @@ fn remember(edit rivals: [Label; capacity], label: Label) {
 // Whether this is the factory's version, or one that the writer has already counted up to under its
 // current label. Neither is a rival.
 pub fn Issuer.has_passed(self, version: Version) -> Bool {
-  (version.label == @latest.label and version.counter <= @latest.counter) or version == first
+  (version.label == @latest.label and version.counter <= @latest.counter)
+    or version == factory_version
 }
 
 // Records a version that some controller holds. If its counter has run ahead of the writer's, this
@@ -88,7 +91,7 @@ pub fn Issuer.observe(edit self, version: Version) {
   claim @has_passed(version) or @rivals[0] == version.label
   claim has_slipped_at_most_one(old @rivals, @rivals)
   claim if (old self).knows(version) { @still_records(old self, capacity) }
-  claim if version == first { @rivals == old @rivals }
+  claim if version == factory_version { @rivals == old @rivals }
 
   if not @has_passed(version) { remember(edit @rivals, version.label) }
 }
@@ -105,10 +108,10 @@ pub fn Issuer.issue(edit self, quorum: [Version]) -> Version {
   claim every rival in @rivals { result.label.beats(rival) }
 
   // It never makes the factory's version, and that costs it neither a label nor room in the record.
-  claim result != first
+  claim result != factory_version
   claim if old @latest.counter < max_counter
       and (every rival in old @rivals { (old @latest).label.beats(rival) })
-      and every version in quorum { version == first or (old self).has_passed(version) } {
+      and every version in quorum { version == factory_version or (old self).has_passed(version) } {
     result.label == old @latest.label and @rivals == old @rivals
   }
 
@@ -146,7 +149,7 @@ pub fn Issuer.issue(edit self, quorum: [Version]) -> Version {
     @latest = Version { label: labels.beating(@rivals, @latest.label.id), counter: 0 }
 
     // A scrambled record can lead back to the factory's label, whose first version beats nothing.
-    if @latest == first { @latest.counter = 1 }
+    if @latest == factory_version { @latest.counter = 1 }
   }
 
   @latest

@@ -10,8 +10,8 @@ test "the counter fills up, and then the label changes" {
 
 test "a counter that has run ahead retires the label" {
   var issuer = Issuer {}
-  ahead = Version { ..first, counter: each(1, max_counter) }
-  version = issuer.issue([first, ahead])
+  ahead = Version { ..factory_version, counter: each(1, max_counter) }
+  version = issuer.issue([factory_version, ahead])
   expect version.label.id == 2 and version.counter == 0 and version.beats(ahead)
 }
 
@@ -19,14 +19,15 @@ test "a controller that only lags doesn't cost a label" {
   var issuer = Issuer {}
   for _ in 0..20 { _ = issuer.issue([]) }
   before = issuer.latest
-  expect issuer.issue([first, before]) == Version { ..before, counter: before.counter + 1 }
+  expect issuer.issue([factory_version, before])
+    == Version { ..before, counter: before.counter + 1 }
 }
 
 test "a rival that was seen outside the quorum is beaten too" {
   var issuer = Issuer {}
   rival = Version { label: label(9, [1, 2]), counter: 3 }
   issuer.observe(rival)
-  expect issuer.issue([first]).beats(rival)
+  expect issuer.issue([factory_version]).beats(rival)
 }
 
 test "the record has the labels that were seen most recently" (ids: List<u8>) {
@@ -62,7 +63,8 @@ test "a label that the writer has forgotten doesn't pass for a newer one" {
 
 test "a later version that's only printed like the factory's is an ordinary one" {
   alike = Version { label: label(1, [0, 65_535]), counter: 0 }
-  expect alike.beats(first) and alike.beats(Version { label: label(0, [65_535]), counter: 15 })
+  expect alike.beats(factory_version)
+    and alike.beats(Version { label: label(0, [65_535]), counter: 15 })
   expect not Version { label: label(9, [8]), counter: 0 }.beats(alike)
 
   var issuer = Issuer {}
@@ -72,7 +74,7 @@ test "a later version that's only printed like the factory's is an ordinary one"
 
 test "a writer whose labels all have id 0 doesn't make the factory's version" {
   var issuer = Issuer { latest: Version { label: blank, counter: max_counter } }
-  expect issuer.issue([first]) == Version { ..first, counter: 1 }
+  expect issuer.issue([factory_version]) == Version { ..factory_version, counter: 1 }
 }
 
 test "counters aren't compared under labels that only share an id" {

@@ -13,7 +13,7 @@ pub data Writer {
   round: Round,
   phase: Phase = :idle,
   issuer: Issuer = Issuer {},
-  memo: Memo = memo.factory,
+  memo: Memo = memo.factory_memo,
 }
 
 // The tariff that the writer is working on.
@@ -60,7 +60,7 @@ pub fn Writer.start_repair(edit self, shown: Entry) -> Bool {
       and not last.version.beats(shown.version))
 
   // The factory's version is no rival, unless it's the writer's last too, with another tariff.
-  claim if result and shown.version == versions.first {
+  claim if result and shown.version == versions.factory_version {
     @memo.last_entry() is some(last) and last.version == shown.version and last != shown
   }
 

@@ -150,6 +150,6 @@ test "an idle writer repairs, with its own tariff, just what its last entry does
 }
 
 test "a writer that has lost its tariff starts no repair" {
-  var writer = Writer { round: Round(3), memo: Memo { ..memo.factory, checksum: 7 } }
+  var writer = Writer { round: Round(3), memo: Memo { ..memo.factory_memo, checksum: 7 } }
   expect not writer.start_repair(entry(7, [1], 0, 99))
 }
