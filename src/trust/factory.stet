@@ -1,6 +1,6 @@
 // The rule for the factory's entry. After a fault, it's a leftover until no copy from before the
 // fault remains, and some other entry is sound. From then on it's only out of date, wherever a swap
-// brings it back.
+// brings it back. If a patrol sends it, it's sound at once, like any entry that a patrol sends.
 part of trust
 
 // No other entry can come back once it's gone from everywhere.
@@ -10,7 +10,8 @@ fn can_come_back(entry: Entry) -> Bool { entry == factory_entry }
 // unless it's on a controller that has been swapped in since.
 type OldCopies = gone | suspected(swapped_in: Set<Size>)
 
-fn OldCopies.look_for(edit self, snapshot: Snapshot) {
+// It's inline because every tick in doubt calls it.
+inline fn OldCopies.look_for(edit self, snapshot: Snapshot) {
   :suspected(swapped_in) = self else return
   is_any_left = snapshot.sightings.any(seen => {
     seen.entry == factory_entry and not (seen.place is :controller(id) and swapped_in.has(id))
@@ -38,9 +39,10 @@ fn Trust.admit_factory_entry(edit self, snapshot: Snapshot) {
   claim every entry in old @sound { @sound.has(entry) }
 
   @old_copies.look_for(snapshot)
+  if @old_copies is :suspected(_) { return }
   oldest = @sound.first() else return
   is_there_already = oldest.version == factory_entry.version
-  if @old_copies is :gone and not is_there_already { @sound.insert(0, factory_entry) }
+  if not is_there_already { @sound.insert(0, factory_entry) }
 }
 
 spec fn Trust.with_factory_entry_admitted(self, snapshot: Snapshot) -> Trust {
