@@ -94,7 +94,7 @@ pub fn Noise.controller(edit self, real: Controller) -> Controller {
   }
 
   // The order of the draws decides what garbage a seed gives. Drawing the memo any sooner would
-  // change the runs that users have recorded by their seeds.
+  // change what a seed prints after a scramble of the writer, with or without patrols.
   held = @entry()
   if edit role is :writer(scrambled) { scrambled.memo = @memo() }
   Controller { held, role }
