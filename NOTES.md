@@ -27,11 +27,7 @@
 14. Writes done and not done add up to those that the script asked for.
 
 ## Other rules
-### Sizes and versions
-- There are 2 to 15 controllers. A tariff is a whole number of 32 bits, and a label's id has 16.
-- After about a million writes the ids wrap around. For up to 512 writes, the label of a controller that
-  has been away all that time passes for the newest, so a read can be wrong, and spread the old tariff.
-  Corruption can bring that on sooner.
+### Versions and numbers
 - Only the version that controllers start with is the factory's. A later one that's printed as L1.0 is an
   ordinary one, and so is the factory's label with any other counter. If a scrambled writer's new label is
   the factory's own, its counter starts at 1.
@@ -49,8 +45,7 @@
   first write of that tariff that wasn't out of date at the last fault, or DOUBT after a swap.
 
 ### Faults
-- Any fault ends trust, even a harmless one, except a `garble` that hits no message. Trust also ends as
-  soon as a new version doesn't beat one that's still held.
+- Even with no fault, trust ends as soon as a new version doesn't beat one that's still held.
 - Entries have no checksum, so until recovery, one controller's garbage may spread to all of them.
 - A scrambled controller forgets the operation that it was asked for, and may carry out one that
   nobody asked for. If that's a write, the writer stores its entry at the end, as for any other, but it
@@ -70,10 +65,9 @@
 ### Swaps
 - Too few copies end trust as soon as a read could go wrong, whether or not one does. That's at the swap,
   or when an operation that counted the old controller's answer ends. Unplugged controllers count, since
-  they may come back, and queued stores don't, since they may be lost. Trust is back once the writer is
-  idle, there's no leftover and a majority holds the last entry, which a read or a patrol can bring about.
-- A new controller ignores replies to the old one. It does answer the requests that were queued for the old
-  one, and those that the old one had sent still arrive.
+  they may come back, and queued stores don't, since they may be lost.
+- A new controller answers the requests that were queued for the old one, and those that the old one had
+  sent still arrive.
 - After a fault, every copy of the factory's entry is a leftover until something has been written, repaired
   or sent in a patrol, and while a copy from before the fault remains. Until the last of those is gone, a
   copy passes for one unless it's on a controller that was swapped in since. After that the entry is just

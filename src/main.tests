@@ -310,3 +310,18 @@ test "the storm in README.md heals with no new write" with scenarios {
     expect run_command("{storm} --patrol 0") == unpatrolled
   })
 }
+
+const readme: Str = embed "../README.md"
+
+test "the scripts in README.md print all that's shown, and no more" with scenarios {
+  (input, command) = each(
+    ("write 25\nmax-counter 0\nmax-counter 1\nread 1\nwrite 30\nread 2", "play - -n 3"),
+    ("write 25\nreplace 1\nread 1\nreplace 2\nreplace 1\nread 2", "play - -n 3 --loss 0 --delay 1"),
+  )
+
+  with_tool(() => {
+    lines = run_command(command, input: input).stdout.lines()
+    indented = lines.map(line => if line.is_empty() { "\n" } else { "    {line}\n" }).join("")
+    expect readme.contains("tmp/main {command}\n{indented}\n")
+  })
+}
