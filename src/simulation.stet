@@ -36,8 +36,8 @@ pub type Simulation {
   history: History,
   trust: Trust = Trust(),
   needs_review: Bool = false,  // Whether this tick has changed the entries in use, or what's sound.
-  last_serial: Int = 0,
-  has_swapped: Bool = false,
+  last_serial: Int = 0,        // Of the newest controller, in any place.
+  has_swapped: Bool = false,   // Until then there can't be too few copies, so nothing checks.
   patrol_period: Size,
   is_script_over: Bool = false,
   has_reported_loss: Bool = false,  // Of the writer's tariff, since it was last scrambled.
